@@ -1,0 +1,50 @@
+// Who is calling, and what they may change. Everyone who is signed in may read the station's
+// records. To write a table, a handler needs a caller of the trade that keeps it.
+
+import json { Json }
+import keys
+import sql { Everyone, Row, Rows, Writable }
+import server/auth
+import server/http { Staff }
+import server/row_ids { Id }
+import server/tables
+
+// ## Callers
+
+// The library knows a role by its position, and takes the last for its staff.
+pub type Role = scheduler | mechanic | watch_officer | chief
+pub Role is Json
+pub Role is Row
+
+pub type Chief = Staff<Text>
+
+data TokenOwner is Row { id: Int, role: Role }
+
+// The admin's token is a setting, and signs in as a chief who has no account. Every other token is
+// stored, as its hash.
+pub fn sign_in(request: http.SignInRequest, admin_token: keys.Key) -> auth.SignIn<Text> {
+  proof = auth.verify_key("ADMIN_TOKEN", request.bearer(), admin_token) catch e {
+    return auth.key_unavailable(e)
+  }
+
+  if proof is not none {
+    return auth.by_proof_lookup(proof, _ => :found("admin", Int(Role.chief)))
+  }
+
+  auth.by_hash(request.bearer(), hash => {
+    owner = Accounts.whole().find_by_token<TokenOwner>("token_hash", hash) else return :unknown
+    :found("{owner.id}", Int(owner.role))
+  })
+}
+
+// ## Tables
+
+pub type Accounts {}
+Accounts is tables.Shared { name = "account" }
+
+pub Accounts is row_ids.Table {
+  Key = Int
+  fn column() -> row_ids.Column { Accounts.whole().ids_in("id") }
+}
+
+pub fn accounts_for(_: Chief) -> Writable<Accounts, Everyone> { Accounts.rows() }
