@@ -48,3 +48,9 @@ pub Accounts is row_ids.Table {
 }
 
 pub fn accounts_for(_: Chief) -> Writable<Accounts, Everyone> { Accounts.rows() }
+
+pub type Levels {}
+Levels is tables.Shared { name = "level" }
+
+pub fn levels() -> Rows<Levels> { Levels.rows().read_only() }
+pub fn levels_for(_: Chief) -> Writable<Levels, Everyone> { Levels.rows() }

@@ -21,5 +21,17 @@ pub Migrations is db.Schema {
           token_hash bytea unique)
         """,
     ),
+    db.step(
+      "create_level",
+      """
+        create table level (
+          category integer primary key,
+          vehicles integer not null,
+          water_liters integer not null,
+          foam_liters integer not null,
+          standby_minutes_before integer not null,
+          standby_minutes_after integer not null)
+        """,
+    ),
   ]
 }

@@ -54,3 +54,41 @@ test "a removed account can't sign in" {
     expect chief().delete("/accounts/1").status() == 404
   })
 }
+
+// ## Levels
+
+// A flight's standby period is from 15 minutes before its time until 15 minutes after.
+fn level_body(vehicles: Int, water: Int, foam: Int) -> Text {
+  json.object()
+    .put("vehicles", vehicles)
+    .put("water_liters", water)
+    .put("foam_liters", foam)
+    .put("standby_minutes_before", 15)
+    .put("standby_minutes_after", 15)
+    .finish()
+}
+
+fn set_level(category: Int, vehicles: Int, water: Int, foam: Int) {
+  expect chief().put("/levels/{category}", level_body(vehicles, water, foam)).status() == 200
+}
+
+test "the chief sets and replaces a level, and the others only read it" {
+  with_server(() => {
+    officer = hire("olga", :watch_officer)
+    set_level(7, 1, 1, 1)
+    set_level(7, 2, 12_100, 726)
+    expect officer.put("/levels/7", level_body(0, 0, 0)).status() == 403
+    expect officer.get("/levels").json_at("items")
+      == `[{"category":7,"vehicles":2,"water_liters":12100,"foam_liters":726,`
+        + `"standby_minutes_before":15,"standby_minutes_after":15}]`
+  })
+}
+
+test "a level can't be negative, or have a standby period that misses the flight" {
+  with_server(() => {
+    expect chief().put("/levels/7", level_body(2, -1, 726)).status() == 400
+    ends_early = level_body(2, 1, 1).replace(`after":15`, `after":0`)
+    expect chief().put("/levels/7", ends_early).status() == 400
+    expect chief().get("/levels").int_at("items.size") == 0
+  })
+}
