@@ -1,13 +1,15 @@
 // Who is calling, and what they may change. Everyone who is signed in may read the station's
 // records. To write a table, a handler needs a caller of the trade that keeps it.
 
+import error
 import json { Json }
 import keys
 import sql { Everyone, Row, Rows, Writable }
 import server/auth
-import server/http { Staff }
+import server/http { SignedIn, Staff }
 import server/row_ids { Id }
 import server/tables
+import server/verbs { NoDatabase }
 
 // ## Callers
 
@@ -17,6 +19,21 @@ pub Role is Json
 pub Role is Row
 
 pub type Chief = Staff<Text>
+
+// The chief may do the work of any trade.
+fn require_trade(caller: SignedIn<Text>, trade: Role) {
+  if caller.role != Int(trade) and caller.role != Int(Role.chief) { fail error.forbidden() }
+}
+
+pub check Mechanic {}
+
+pub Mechanic is verbs.Caller<Text> {
+  checks = ["mechanic"]
+  fn admit(take by: SignedIn<Text>, _given: (), edit _tx: NoDatabase) -> Mechanic {
+    require_trade(by, :mechanic)
+    Mechanic {}
+  }
+}
 
 data TokenOwner is Row { id: Int, role: Role }
 
@@ -54,3 +71,25 @@ Levels is tables.Shared { name = "level" }
 
 pub fn levels() -> Rows<Levels> { Levels.rows().read_only() }
 pub fn levels_for(_: Chief) -> Writable<Levels, Everyone> { Levels.rows() }
+
+pub type Vehicles {}
+Vehicles is tables.Shared { name = "vehicle" }
+
+pub Vehicles is row_ids.Table {
+  Key = Int
+  fn column() -> row_ids.Column { Vehicles.whole().ids_in("id") }
+}
+
+pub fn vehicles() -> Rows<Vehicles> { Vehicles.rows().read_only() }
+pub fn vehicles_for(_: Chief) -> Writable<Vehicles, Everyone> { Vehicles.rows() }
+
+pub type Outages {}
+Outages is tables.Shared { name = "outage" }
+
+pub Outages is row_ids.Table {
+  Key = Int
+  fn column() -> row_ids.Column { Outages.whole().ids_in("id") }
+}
+
+pub fn outages() -> Rows<Outages> { Outages.rows().read_only() }
+pub fn outages_for(_: Mechanic) -> Writable<Outages, Everyone> { Outages.rows() }

@@ -33,5 +33,29 @@ pub Migrations is db.Schema {
           standby_minutes_after integer not null)
         """,
     ),
+    db.step(
+      "create_vehicle",
+      """
+        create table vehicle (
+          id bigserial primary key,
+          call_sign text not null unique,
+          water_liters integer not null,
+          foam_liters integer not null,
+          seats text[] not null check (cardinality(seats) > 0))
+        """,
+    ),
+    db.step(
+      "create_outage",
+      """
+        create table outage (
+          id bigserial primary key,
+          vehicle_id bigint not null references vehicle on delete cascade,
+          starts_at timestamptz not null,
+          ends_at timestamptz check (starts_at < ends_at),
+          reason text not null);
+        create index on outage (vehicle_id);
+        create index on outage (ends_at)
+        """,
+    ),
   ]
 }

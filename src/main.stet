@@ -12,11 +12,15 @@ import server/http
 import ./access { Role }
 import ./accounts
 import ./database
+import ./fleet
 import ./levels
+import ./outages
 
 fn add_routes(edit router: http.Router<Text>) {
   accounts.add_routes(edit router)
   levels.add_routes(edit router)
+  fleet.add_routes(edit router)
+  outages.add_routes(edit router)
   router.health("/healthz", () => true)
 }
 

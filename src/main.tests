@@ -1,6 +1,7 @@
 // These tests run the real server beside an empty database, on a simulated network and clock.
 import json
 import keys { FakeKeys }
+import tasks
 import server/db { Schema }
 import server/scenarios { Reply, TestClient, anonymous, as_user }
 import server/test_db
@@ -26,6 +27,9 @@ fn created(reply: Reply) -> Int {
   expect reply.status() == 201
   reply.int_at("id")
 }
+
+// A time such as "10:15" on the day of the tests, as the server writes it.
+fn at(clock: Str) -> Text { "2027-03-02T{clock}:00.000Z" }
 
 // ## Accounts
 
@@ -90,5 +94,67 @@ test "a level can't be negative, or have a standby period that misses the flight
     ends_early = level_body(2, 1, 1).replace(`after":15`, `after":0`)
     expect chief().put("/levels/7", ends_early).status() == 400
     expect chief().get("/levels").int_at("items.size") == 0
+  })
+}
+
+// ## Vehicles and outages
+
+fn post_vehicle(call_sign: Str, water: Int, foam: Int, seats: List<Text>) -> Reply {
+  body = json.object()
+    .put("call_sign", call_sign)
+    .put("water_liters", water)
+    .put("foam_liters", foam)
+    .put("seats", seats)
+  chief().post("/vehicles", body.finish())
+}
+
+fn add_vehicle(call_sign: Str, water: Int, foam: Int, seats: List<Text>) -> Int {
+  created(post_vehicle(call_sign, water, foam, seats))
+}
+
+fn post_outage(client: TestClient, vehicle: Int, from: Str) -> Reply {
+  body = json.object().put("starts_at", at(from)).put("reason", "pump seal")
+  client.post("/vehicles/{vehicle}/outages", body.finish())
+}
+
+fn ending(until: Str) -> Text { json.object().put("ends_at", at(until)).finish() }
+
+test "the chief adds, changes and removes a vehicle" {
+  with_server(() => {
+    id = add_vehicle("Crash 1", 6000, 400, ["driver", "turret"])
+    expect chief().patch("/vehicles/{id}", `{"water_liters":5000}`).status() == 200
+    expect chief().get("/vehicles").json_at("items")
+      == `[{"id":1,"call_sign":"Crash 1","water_liters":5000,"foam_liters":400,`
+        + `"seats":["driver","turret"]}]`
+    expect post_vehicle("Crash 1", 1, 1, ["driver"]).status() == 409
+    expect post_vehicle("Crash 2", 1, 1, []).status() == 400
+    expect post_vehicle("Crash 2", 1, 1, ["Driver "]).status() == 400
+    _ = created(post_outage(chief(), id, "08:00"))
+    expect chief().delete("/vehicles/{id}").status() == 204
+    expect chief().get("/outages").int_at("items.size") == 0
+  })
+}
+
+test "of two vehicles added at once, only one gets the fleet's last place" {
+  with_server(() => {
+    for n in 0..19 { _ = add_vehicle("Crash {n}", 1, 1, ["driver"]) }
+    statuses = tasks.map_index(2, n => post_vehicle("Spare {n}", 1, 1, ["driver"]).status())
+    expect statuses.sorted() == [201, 409]
+  })
+}
+
+test "a mechanic opens an outage, and ends it later" {
+  with_server(() => {
+    (mechanic, vehicle) = (hire("mo", :mechanic), add_vehicle("Crash 1", 1, 1, ["driver"]))
+    expect post_outage(hire("olga", :watch_officer), vehicle, "08:00").status() == 403
+    expect post_outage(mechanic, 99, "08:00").status() == 404
+    id = created(post_outage(mechanic, vehicle, "08:00"))
+    expect mechanic.get("/outages?from={at("12:00")}").int_at("items.size") == 1
+
+    expect mechanic.patch("/outages/{id}", ending("08:00")).status() == 400
+    expect mechanic.patch("/outages/{id}", ending("12:00")).status() == 200
+    expect mechanic.get("/outages").text_at("items.0.ends_at") == at("12:00")
+    expect mechanic.get("/outages?from={at("12:00")}").int_at("items.size") == 0
+    expect mechanic.delete("/outages/{id}").status() == 204
   })
 }
