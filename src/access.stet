@@ -35,6 +35,16 @@ pub Mechanic is verbs.Caller<Text> {
   }
 }
 
+pub check WatchOfficer {}
+
+pub WatchOfficer is verbs.Caller<Text> {
+  checks = ["watch_officer"]
+  fn admit(take by: SignedIn<Text>, _given: (), edit _tx: NoDatabase) -> WatchOfficer {
+    require_trade(by, :watch_officer)
+    WatchOfficer {}
+  }
+}
+
 data TokenOwner is Row { id: Int, role: Role }
 
 // The admin's token is a setting, and signs in as a chief who has no account. Every other token is
@@ -93,3 +103,20 @@ pub Outages is row_ids.Table {
 
 pub fn outages() -> Rows<Outages> { Outages.rows().read_only() }
 pub fn outages_for(_: Mechanic) -> Writable<Outages, Everyone> { Outages.rows() }
+
+pub type Firefighters {}
+Firefighters is tables.Shared { name = "firefighter" }
+
+pub Firefighters is row_ids.Table {
+  Key = Int
+  fn column() -> row_ids.Column { Firefighters.whole().ids_in("id") }
+}
+
+pub fn firefighters() -> Rows<Firefighters> { Firefighters.rows().read_only() }
+pub fn firefighters_for(_: WatchOfficer) -> Writable<Firefighters, Everyone> { Firefighters.rows() }
+
+pub type Shifts {}
+Shifts is tables.Shared { name = "shift" }
+
+pub fn shifts() -> Rows<Shifts> { Shifts.rows().read_only() }
+pub fn shifts_for(_: WatchOfficer) -> Writable<Shifts, Everyone> { Shifts.rows() }

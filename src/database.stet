@@ -57,5 +57,29 @@ pub Migrations is db.Schema {
         create index on outage (ends_at)
         """,
     ),
+    db.step(
+      "create_firefighter",
+      """
+        create table firefighter (
+          id bigserial primary key,
+          name text not null,
+          qualifications text[] not null)
+        """,
+    ),
+    db.step(
+      "create_shift",
+      """
+        create table shift (
+          id bigserial primary key,
+          firefighter_id bigint not null references firefighter on delete cascade,
+          starts_at timestamptz not null,
+          ends_at timestamptz not null check (starts_at < ends_at),
+          constraint one_shift_at_a_time exclude using gist (
+            int8range(firefighter_id, firefighter_id, '[]') with &&,
+            tstzrange(starts_at, ends_at) with &&));
+        create index on shift (firefighter_id);
+        create index on shift (ends_at)
+        """,
+    ),
   ]
 }

@@ -15,12 +15,14 @@ import ./database
 import ./fleet
 import ./levels
 import ./outages
+import ./roster
 
 fn add_routes(edit router: http.Router<Text>) {
   accounts.add_routes(edit router)
   levels.add_routes(edit router)
   fleet.add_routes(edit router)
   outages.add_routes(edit router)
+  roster.add_routes(edit router)
   router.health("/healthz", () => true)
 }
 

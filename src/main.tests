@@ -158,3 +158,46 @@ test "a mechanic opens an outage, and ends it later" {
     expect mechanic.delete("/outages/{id}").status() == 204
   })
 }
+
+// ## Firefighters and shifts
+
+fn add_firefighter(name: Str, qualifications: List<Text>) -> Int {
+  body = json.object().put("name", name).put("qualifications", qualifications)
+  created(chief().post("/firefighters", body.finish()))
+}
+
+fn post_shift(client: TestClient, firefighter: Int, from: Str, until: Str) -> Reply {
+  body = json.object().put("starts_at", at(from)).put("ends_at", at(until))
+  client.post("/firefighters/{firefighter}/shifts", body.finish())
+}
+
+test "a watch officer records what a firefighter can operate" {
+  with_server(() => {
+    (officer, mechanic) = (hire("olga", :watch_officer), hire("mo", :mechanic))
+    id = add_firefighter("Ann", ["turret"])
+    trained = `{"qualifications":["driver","turret"]}`
+    expect mechanic.patch("/firefighters/{id}", trained).status() == 403
+    expect officer.patch("/firefighters/{id}", trained).status() == 200
+    expect mechanic.get("/firefighters").json_at("items")
+      == `[{"id":1,"name":"Ann","qualifications":["driver","turret"]}]`
+    expect officer.delete("/firefighters/{id}").status() == 204
+    expect post_shift(officer, id, "08:00", "12:00").status() == 404
+  })
+}
+
+test "a firefighter's shifts may meet, but not overlap" {
+  with_server(() => {
+    officer = hire("olga", :watch_officer)
+    (ann, bo) = (add_firefighter("Ann", []), add_firefighter("Bo", []))
+    morning = created(post_shift(officer, ann, "08:00", "12:00"))
+    _ = created(post_shift(officer, bo, "08:00", "12:00"))
+    expect post_shift(officer, ann, "11:59", "16:00").status() == 409
+    expect post_shift(officer, ann, "16:00", "12:00").status() == 400
+    afternoon = created(post_shift(officer, ann, "12:00", "16:00"))
+    expect officer.get("/shifts?from={at("12:00")}").int_at("items.size") == 1
+
+    expect officer.patch("/shifts/{morning}", ending("13:00")).status() == 409
+    expect officer.delete("/shifts/{afternoon}").status() == 204
+    expect officer.patch("/shifts/{morning}", ending("13:00")).text_at("ends_at") == at("13:00")
+  })
+}

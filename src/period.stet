@@ -1,0 +1,9 @@
+import json { Json }
+import sql { Row }
+
+// A stretch of time that includes its start and not its end, so that one can begin as another ends.
+pub data Period { starts_at: Moment, ends_at: Moment }
+  where starts_at < ends_at, "must end after it starts"
+
+pub Period is Json
+pub Period is Row
