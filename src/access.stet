@@ -45,6 +45,16 @@ pub WatchOfficer is verbs.Caller<Text> {
   }
 }
 
+pub check Scheduler {}
+
+pub Scheduler is verbs.Caller<Text> {
+  checks = ["scheduler"]
+  fn admit(take by: SignedIn<Text>, _given: (), edit _tx: NoDatabase) -> Scheduler {
+    require_trade(by, :scheduler)
+    Scheduler {}
+  }
+}
+
 data TokenOwner is Row { id: Int, role: Role }
 
 // The admin's token is a setting, and signs in as a chief who has no account. Every other token is
@@ -120,3 +130,14 @@ Shifts is tables.Shared { name = "shift" }
 
 pub fn shifts() -> Rows<Shifts> { Shifts.rows().read_only() }
 pub fn shifts_for(_: WatchOfficer) -> Writable<Shifts, Everyone> { Shifts.rows() }
+
+pub type Flights {}
+Flights is tables.Shared { name = "flight" }
+
+pub Flights is row_ids.Table {
+  Key = Int
+  fn column() -> row_ids.Column { Flights.whole().ids_in("id") }
+}
+
+pub fn flights() -> Rows<Flights> { Flights.rows().read_only() }
+pub fn flights_for(_: Scheduler) -> Writable<Flights, Everyone> { Flights.rows() }

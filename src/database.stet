@@ -81,5 +81,16 @@ pub Migrations is db.Schema {
         create index on shift (ends_at)
         """,
     ),
+    db.step(
+      "create_flight",
+      """
+        create table flight (
+          id bigserial primary key,
+          number text not null,
+          scheduled_at timestamptz not null,
+          category integer not null references level,
+          constraint listed_once unique (scheduled_at, number))
+        """,
+    ),
   ]
 }

@@ -16,6 +16,7 @@ import ./fleet
 import ./levels
 import ./outages
 import ./roster
+import ./schedule
 
 fn add_routes(edit router: http.Router<Text>) {
   accounts.add_routes(edit router)
@@ -23,6 +24,7 @@ fn add_routes(edit router: http.Router<Text>) {
   fleet.add_routes(edit router)
   outages.add_routes(edit router)
   roster.add_routes(edit router)
+  schedule.add_routes(edit router)
   router.health("/healthz", () => true)
 }
 

@@ -201,3 +201,55 @@ test "a firefighter's shifts may meet, but not overlap" {
     expect officer.patch("/shifts/{morning}", ending("13:00")).text_at("ends_at") == at("13:00")
   })
 }
+
+// ## Flights
+
+fn flight_body(number: Str, clock: Str, category: Int) -> Text {
+  json.object()
+    .put("number", number)
+    .put("scheduled_at", at(clock))
+    .put("category", category)
+    .finish()
+}
+
+fn add_flight(number: Str, clock: Str, category: Int) -> Int {
+  created(chief().post("/flights", flight_body(number, clock, category)))
+}
+
+fn import_flights(flights: List<Text>) -> Reply {
+  chief().post("/flights/import", `{"flights":[` + flights.join(",") + `]}`)
+}
+
+test "a scheduler enters a flight, delays it and cancels it" {
+  with_server(() => {
+    scheduler = hire("sam", :scheduler)
+    flight = flight_body("AB 1", "10:00", 7)
+    expect scheduler.post("/flights", flight).text_at("code") == "no_level"
+    set_level(7, 2, 12_100, 726)
+    expect hire("mo", :mechanic).post("/flights", flight).status() == 403
+    id = created(scheduler.post("/flights", flight))
+    expect scheduler.post("/flights", flight).status() == 409
+
+    expect scheduler.patch("/flights/{id}", `{"category":8}`).text_at("code") == "no_level"
+    delay = `{"scheduled_at":"2027-03-02T12:30:00+02:00"}`
+    expect scheduler.patch("/flights/{id}", delay).text_at("scheduled_at") == at("10:30")
+    expect scheduler.get("/flights?from={at("10:30")}").int_at("items.size") == 1
+    expect scheduler.delete("/flights/{id}").status() == 204
+    expect scheduler.get("/flights").int_at("items.size") == 0
+  })
+}
+
+test "an import saves all of its flights or none, and updates those that are there" {
+  with_server(() => {
+    for category in [5, 7] { set_level(category, 1, 1, 1) }
+    _ = add_flight("AB 1", "10:00", 5)
+    (larger, other) = (flight_body("AB 1", "10:00", 7), flight_body("AB 2", "11:00", 5))
+    expect import_flights([other, flight_body("AB 3", "12:00", 9)]).text_at("code") == "no_level"
+    expect import_flights([other, other]).text_at("code") == "listed_twice"
+    expect chief().get("/flights").int_at("items.size") == 1
+
+    expect import_flights([larger, other]).int_at("saved") == 2
+    flights = chief().get("/flights")
+    expect flights.int_at("items.size") == 2 and flights.int_at("items.0.category") == 7
+  })
+}
