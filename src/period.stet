@@ -7,3 +7,5 @@ pub data Period { starts_at: Moment, ends_at: Moment }
 
 pub Period is Json
 pub Period is Row
+
+pub fn Period.has(self, moment: Moment) -> Bool { @starts_at <= moment < @ends_at }

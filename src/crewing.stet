@@ -1,0 +1,166 @@
+// Finds the best ways to crew the vehicles at one moment.
+//
+// Filling the largest vehicle first isn't enough: two small ones may carry more, and the only
+// driver may be sitting at a turret. So this searches the sets of vehicles, and for each one
+// matches firefighters to seats.
+import ./station { Crew, Protection, Station, Vehicle }
+
+pub data Lineup { crews: List<Crew>, protection: Protection }
+
+// Returns lineups that between them meet every level that any lineup could. None is as good as
+// another in vehicles, water and foam all at once, and there's always at least one.
+pub fn best_lineups(station: Station, at: Moment) -> List<Lineup> {
+  search = Search.new(station, at)
+  var best = List<Lineup>()
+  nobody = Seating { posts: List.filled(search.firefighter_ids.size, none) }
+  search.extend(nobody, List.filled_by(search.trucks.size, truck => truck), edit best)
+  best
+}
+
+// Returns the lineup that meets the most of `levels`, and of those the one with the most vehicles,
+// then water, then foam.
+pub fn choose(lineups: [Lineup], levels: [Protection]) -> read Lineup {
+  lineups.max_by(lineup => {
+    has = lineup.protection
+    (levels.count(level => has.meets(level)), has.vehicles, has.water_liters, has.foam_liters)
+  }) else panic("there's always a lineup, even if it has no crews")
+}
+
+// The search refers to trucks and firefighters by their positions in its lists.
+type Search { trucks: List<Truck>, firefighter_ids: List<Int>, most_trucks: Int }
+
+// `qualified` has the firefighters who could take each seat.
+type Truck { id: Int, vehicle: Vehicle, qualified: List<List<Size>> }
+type Post { truck: Size, seat: Size }
+
+// Some trucks with every seat filled. `posts` says where each firefighter sits.
+type Seating { posts: List<Post?>, trucks: List<Size> = [], protection: Protection = Protection {} }
+
+fn Search.new(station: Station, at: Moment) -> Search {
+  firefighter_ids = station.firefighters.filter_map((id, firefighter) => {
+    if firefighter.is_available(at) { some(id) } else { none }
+  })
+
+  var holders = Map<Text, List<Size>>()
+  for position, id in firefighter_ids {
+    for qualification in station.firefighters[id].qualifications {
+      holders.get_or_insert(qualification, []).push_unique(position)
+    }
+  }
+
+  var trucks = List<Truck>()
+  for id, vehicle in station.vehicles {
+    if not vehicle.is_available(at) { continue }
+    qualified = vehicle.seats.map(seat => copy holders.get_or_insert(seat, []))
+    trucks.push(Truck { id, vehicle, qualified })
+  }
+
+  // Large trucks come first, since a good lineup that's found early rules out more of the rest.
+  trucks.sort_by(truck => (-truck.vehicle.water_liters, -truck.vehicle.foam_liters, truck.id))
+
+  var most_trucks =
+    how_many_fit(trucks.map(truck => truck.vehicle.seats.size), firefighter_ids.size)
+  for qualification, people in holders {
+    seat_counts = trucks.map(truck => truck.vehicle.seats.count(seat => seat == qualification))
+    most_trucks = min(most_trucks, how_many_fit(seat_counts, people.size))
+  }
+
+  Search { trucks, firefighter_ids, most_trucks }
+}
+
+// Returns the most trucks that this many people could fill, given each truck's number of seats.
+fn how_many_fit(seat_counts: [Int], people: Int) -> Int {
+  var seats = 0
+  for filled, count in seat_counts.sorted() {
+    seats += count
+    if seats > people { return filled }
+  }
+
+  seat_counts.size
+}
+
+// Adds to `best` the lineups that have the trucks of `seating` and any of `candidates`.
+fn Search.extend(self, seating: Seating, candidates: [Size], edit best: List<Lineup>) {
+  var possible = List<Size>(), larger = List<Seating>()
+  for truck in candidates {
+    larger.push(@with_truck(seating, truck) else continue)
+    possible.push(truck)
+  }
+
+  if possible.is_empty() and not is_matched(best, seating.protection) {
+    best.retain(lineup => not seating.protection.meets(lineup.protection))
+    best.push(@lineup(seating))
+  }
+
+  for next in 0..possible.size {
+    if is_matched(best, @upper_bound(seating, possible[next..])) { return }
+    @extend(larger[next], possible[next + 1..], edit best)
+  }
+}
+
+fn is_matched(best: [Lineup], protection: Protection) -> Bool {
+  best.any(lineup => lineup.protection.meets(protection))
+}
+
+// Adding some of `candidates` to `seating` can't give more than this.
+fn Search.upper_bound(self, seating: Seating, candidates: [Size]) -> Protection {
+  room = min(@most_trucks - seating.trucks.size, candidates.size)
+  water = candidates.map(truck => @trucks[truck].vehicle.water_liters).sorted()
+  foam = candidates.map(truck => @trucks[truck].vehicle.foam_liters).sorted()
+  Protection {
+    vehicles: seating.protection.vehicles + room,
+    water_liters: seating.protection.water_liters + water.last_items(room).sum(),
+    foam_liters: seating.protection.foam_liters + foam.last_items(room).sum(),
+  }
+}
+
+// Returns none if the truck can't be crewed as well as the others, however people are moved.
+fn Search.with_truck(self, seating: Seating, truck: Size) -> Seating? {
+  if seating.trucks.size == @most_trucks { return none }
+
+  var posts = copy seating.posts
+  for seat in 0..@trucks[truck].qualified.size {
+    var asked = List.filled(posts.size, false)
+    if not @fill(Post { truck, seat }, edit posts, edit asked) { return none }
+  }
+
+  Seating {
+    posts,
+    trucks: seating.trucks + [truck],
+    protection: seating.protection.plus(@trucks[truck].vehicle),
+  }
+}
+
+// Gives `post` to someone who is free, or else to someone whose own seat can be filled in turn.
+// This is the augmenting path of a bipartite matching.
+fn Search.fill(self, post: Post, edit posts: List<Post?>, edit asked: List<Bool>) -> Bool {
+  qualified = @trucks[post.truck].qualified[post.seat]
+  if qualified.first_where(person => posts[person] is none) is some(free) {
+    posts[free] = post
+    return true
+  }
+
+  for person in qualified {
+    if asked[person] { continue }
+    asked[person] = true
+    if posts[person] is some(vacated) and @fill(vacated, edit posts, edit asked) {
+      posts[person] = post
+      return true
+    }
+  }
+
+  false
+}
+
+fn Search.lineup(self, seating: Seating) -> Lineup {
+  crews = seating.trucks.map(truck => {
+    firefighter_ids = List.filled_by(@trucks[truck].qualified.size, seat => {
+      person = seating.posts.find(Post { truck, seat }) else panic("a seating has no empty seat")
+      @firefighter_ids[person]
+    })
+
+    Crew { vehicle_id: @trucks[truck].id, firefighter_ids }
+  })
+
+  Lineup { crews: crews.sorted_by(crew => crew.vehicle_id), protection: seating.protection }
+}

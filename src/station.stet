@@ -1,0 +1,43 @@
+// The station's vehicles and firefighters, as the planner sees them.
+import json { Json }
+import ./inputs { Liters }
+import ./period { Period }
+
+pub data Vehicle {
+  water_liters: Liters,
+  foam_liters: Liters,
+  seats: List<Text>,  // The qualification that each seat needs.
+  away: List<Period> = [],
+}
+
+pub data Firefighter { qualifications: List<Text>, shifts: List<Period>, away: List<Period> = [] }
+
+// Both are keyed by id.
+pub data Station { vehicles: Map<Int, Vehicle>, firefighters: Map<Int, Firefighter> }
+
+// The firefighters are in the order of the vehicle's seats.
+pub data Crew is Json { vehicle_id: Int, firefighter_ids: List<Int> }
+
+// What some crewed vehicles provide, or what a flight requires.
+pub data Protection { vehicles: Int = 0, water_liters: Int = 0, foam_liters: Int = 0 }
+pub Protection is Json
+
+pub fn Protection.meets(self, required: Protection) -> Bool {
+  @vehicles >= required.vehicles
+    and @water_liters >= required.water_liters
+    and @foam_liters >= required.foam_liters
+}
+
+pub fn Protection.plus(self, vehicle: Vehicle) -> Protection {
+  Protection {
+    vehicles: @vehicles + 1,
+    water_liters: @water_liters + vehicle.water_liters,
+    foam_liters: @foam_liters + vehicle.foam_liters,
+  }
+}
+
+pub fn Vehicle.is_available(self, at: Moment) -> Bool { not @away.any(period => period.has(at)) }
+
+pub fn Firefighter.is_available(self, at: Moment) -> Bool {
+  @shifts.any(shift => shift.has(at)) and not @away.any(period => period.has(at))
+}
