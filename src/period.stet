@@ -9,3 +9,43 @@ pub Period is Json
 pub Period is Row
 
 pub fn Period.has(self, moment: Moment) -> Bool { @starts_at <= moment < @ends_at }
+
+pub fn Period.overlaps(self, other: Period) -> Bool {
+  @starts_at < other.ends_at and other.starts_at < @ends_at
+}
+
+// Returns the parts of this period that are in none of `taken`, which may overlap and be in any
+// order. Each part is as long as it can be.
+pub fn Period.without(self, taken: [Period]) -> List<Period> {
+  claim every gap in result { @starts_at <= gap.starts_at and gap.ends_at <= @ends_at }
+  claim every gap in result {
+    every period in taken { not period.overlaps(gap) }
+  }
+
+  claim every moment: Moment {
+    if @has(moment) {
+      (any gap in result { gap.has(moment) }) or any period in taken { period.has(moment) }
+    }
+  }
+
+  var gaps = List<Period>(), free_from = @starts_at
+  in_order = taken.filter(period => @overlaps(period)).sorted_by(period => period.starts_at)
+  for index, period in in_order {
+    invariant every earlier in in_order[..index] { earlier.ends_at <= free_from }
+    invariant every gap in gaps {
+      every other in in_order { not other.overlaps(gap) }
+    }
+
+    if free_from < period.starts_at {
+      gaps.push(Period { starts_at: free_from, ends_at: period.starts_at })
+    }
+
+    free_from = max(free_from, period.ends_at)
+  }
+
+  if free_from < @ends_at {
+    gaps.push(Period { starts_at: free_from, ends_at: @ends_at })
+  }
+
+  gaps
+}

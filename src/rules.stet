@@ -1,0 +1,67 @@
+// SPEC.md's rules, in the terms that claims use. None of this runs, and it calls none of the code
+// that it judges.
+import ./period { Period }
+import ./station { Crew, Firefighter, Protection, Station, Vehicle }
+
+pub spec fn is_during(moment: Moment, period: Period) -> Bool {
+  period.starts_at <= moment and moment < period.ends_at
+}
+
+pub spec fn is_serviceable(vehicle: Vehicle, moment: Moment) -> Bool {
+  every period in vehicle.away { not is_during(moment, period) }
+}
+
+pub spec fn is_on_duty(firefighter: Firefighter, moment: Moment) -> Bool {
+  (any shift in firefighter.shifts { is_during(moment, shift) })
+    and every period in firefighter.away { not is_during(moment, period) }
+}
+
+// The vehicle is serviceable, and each of its seats has someone who is on duty and qualified for
+// it.
+pub spec fn is_ready(station: Station, crew: Crew, moment: Moment) -> Bool {
+  station.vehicles.get(crew.vehicle_id) is some(vehicle)
+    and is_serviceable(vehicle, moment)
+    and crew.firefighter_ids.size == vehicle.seats.size
+    and every seat in 0..vehicle.seats.size {
+      station.firefighters.get(crew.firefighter_ids[seat]) is some(firefighter)
+        and is_on_duty(firefighter, moment)
+        and firefighter.qualifications.has(vehicle.seats[seat])
+    }
+}
+
+// No vehicle is listed twice, and no firefighter is on two vehicles or in two seats.
+pub spec fn counts_each_once(crews: [Crew]) -> Bool {
+  every i, one in crews {
+    every j, other in crews {
+      (i == j or one.vehicle_id != other.vehicle_id) and every a, first in one.firefighter_ids {
+        every b, second in other.firefighter_ids { first != second or (i == j and a == b) }
+      }
+    }
+  }
+}
+
+pub spec fn can_stand_by(station: Station, crews: [Crew], moment: Moment) -> Bool {
+  counts_each_once(crews) and every crew in crews { is_ready(station, crew, moment) }
+}
+
+pub spec fn water_of(station: Station, crews: [Crew]) -> Int {
+  crews.sum(crew => if station.vehicles.get(crew.vehicle_id) is some(vehicle) {
+    vehicle.water_liters
+  } else {
+    0
+  })
+}
+
+pub spec fn foam_of(station: Station, crews: [Crew]) -> Int {
+  crews.sum(crew => if station.vehicles.get(crew.vehicle_id) is some(vehicle) {
+    vehicle.foam_liters
+  } else {
+    0
+  })
+}
+
+pub spec fn is_total_of(protection: Protection, station: Station, crews: [Crew]) -> Bool {
+  protection.vehicles == crews.size
+    and protection.water_liters == water_of(station, crews)
+    and protection.foam_liters == foam_of(station, crews)
+}
