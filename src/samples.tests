@@ -2,7 +2,7 @@
 // SPEC.md, and calls none of the planner's code.
 import random
 import ./period { Period }
-import ./station { Firefighter, Protection, Station, Vehicle }
+import ./station { Firefighter, Flight, Protection, Station, Vehicle }
 
 pub fn hour(n: Int) -> Moment { Moment.from_seconds(n * 3600) }
 
@@ -57,6 +57,13 @@ pub fn random_station(edit rng: random.Rng) -> Station {
   station_of(vehicles, firefighters)
 }
 
+pub fn random_flights(edit rng: random.Rng) -> List<Flight> {
+  List.filled_by(rng.below(5), _ => Flight {
+    standby: random_period(edit rng),
+    required: level(rng.below(3), rng.below(6), rng.below(6)),
+  })
+}
+
 // ## The model
 
 pub fn falls_in(periods: [Period], at: Moment) -> Bool {
@@ -107,4 +114,11 @@ pub fn achievable(given: Station, at: Moment) -> List<Protection> {
   }
 
   found
+}
+
+// Whether some choice of crews covers every flight that's on standby.
+pub fn can_cover_all(given: Station, flights: [Flight], at: Moment) -> Bool {
+  achievable(given, at).any(has => {
+    flights.all(flight => not falls_in([flight.standby], at) or is_enough(has, flight.required))
+  })
 }

@@ -1,4 +1,5 @@
-// The station's vehicles and firefighters, as the planner sees them.
+// The station's vehicles and firefighters, and the flights that they protect, as the planner sees
+// them.
 import json { Json }
 import ./inputs { Liters }
 import ./period { Period }
@@ -22,6 +23,8 @@ pub data Crew is Json { vehicle_id: Int, firefighter_ids: List<Int> }
 pub data Protection { vehicles: Int = 0, water_liters: Int = 0, foam_liters: Int = 0 }
 pub Protection is Json
 
+pub data Flight { standby: Period, required: Protection }
+
 pub fn Protection.meets(self, required: Protection) -> Bool {
   @vehicles >= required.vehicles
     and @water_liters >= required.water_liters
@@ -40,4 +43,12 @@ pub fn Vehicle.is_available(self, at: Moment) -> Bool { not @away.any(period => 
 
 pub fn Firefighter.is_available(self, at: Moment) -> Bool {
   @shifts.any(shift => shift.has(at)) and not @away.any(period => period.has(at))
+}
+
+// Returns every moment at which a vehicle or a firefighter may come or go, in no order.
+pub fn Station.changes(self) -> List<Moment> {
+  var periods = List<Period>()
+  for _, vehicle in @vehicles { periods.extend(vehicle.away) }
+  for _, firefighter in @firefighters { periods.extend(firefighter.shifts + firefighter.away) }
+  periods.map(period => period.starts_at) + periods.map(period => period.ends_at)
 }

@@ -1,0 +1,54 @@
+import random
+import ./samples {
+  can_cover_all, falls_in, hour, hours, is_enough, level, on_duty, random_flights, random_period,
+  random_station, station_of, truck,
+}
+import ./station { Firefighter }
+
+fn spell_at(spells: [Spell], at: Moment) -> Spell {
+  spells.first_where(spell => falls_in([spell.period], at)) else panic("no spell has that moment")
+}
+
+test "a spell ends only when the crews change" {
+  given = station_of(
+    [truck(9, 9, ["driver"])],
+    [Firefighter { qualifications: ["driver"], shifts: [hours(2, 4), hours(4, 6)] }],
+  )
+  spells = assign(given, [Flight { standby: hours(3, 5), required: level(1, 1, 1) }], hours(0, 9))
+  expect spells.map(spell => (spell.period, spell.crews.size))
+    == [(hours(0, 2), 0), (hours(2, 6), 1), (hours(6, 9), 0)]
+}
+
+test "flights that overlap are covered by one assignment" {
+  given = station_of(
+    [truck(9, 1, ["driver"]), truck(1, 9, ["driver"]), truck(5, 5, ["driver"])],
+    [on_duty(["driver"])],
+  )
+  flights = [
+    Flight { standby: hours(0, 2), required: level(1, 5, 1) },
+    Flight { standby: hours(1, 3), required: level(1, 1, 5) },
+  ]
+  expect spell_at(assign(given, flights, hours(0, 3)), hour(1)).protection == level(1, 5, 5)
+}
+
+test "every flight is covered whenever some choice of crews could do it" (seed: u32) {
+  var rng = random.new(seed)
+  (given, flights) = (random_station(edit rng), random_flights(edit rng))
+  spells = assign(given, flights, hours(0, 12))
+  for n in 0..12 {
+    has = spell_at(spells, hour(n)).protection
+    waiting = flights.filter(flight => falls_in([flight.standby], hour(n)))
+    expect waiting.all(flight => is_enough(has, flight.required))
+      == can_cover_all(given, flights, hour(n))
+  }
+}
+
+test "the crews don't depend on the period that's asked about" (seed: u32) {
+  var rng = random.new(seed)
+  (given, flights, part) =
+    (random_station(edit rng), random_flights(edit rng), random_period(edit rng))
+  whole = assign(given, flights, hours(0, 12))
+  for spell in assign(given, flights, part) {
+    expect spell.crews == spell_at(whole, spell.period.starts_at).crews
+  }
+}
