@@ -1,6 +1,8 @@
 // What several routes read from a request.
+import error
 import server/http
 import server/owned
+import ./period { Period }
 
 pub type Name = Text where 1 <= it.char_count() <= 100
 pub type Reason = Text where 1 <= it.char_count() <= 500
@@ -18,3 +20,22 @@ pub data Since is http.Query { from: Moment? = none }
 pub type Qualification = Text
   where 1 <= it.size <= 40 and it.bytes.all(b => b is 'a'..='z' | '0'..='9' | '-'),
     "must be 1 to 40 lower-case letters, digits or hyphens"
+
+// The period that a report is about.
+pub data Span is http.Query { from: Moment, until: Moment }
+
+pub fn Span.period(self) -> Period {
+  if @until <= @from { fail error.bad_request("`until` must be after `from`.") }
+  plannable(Period { starts_at: @from, ends_at: @until })
+}
+
+const max_days = 31
+
+// Refuses a period that's too long to plan in one request.
+pub fn plannable(period: Period) -> Period {
+  if period.ends_at - period.starts_at > 24h * max_days {
+    fail error.bad_request("A period can be {max_days} days at most.", code: "too_long")
+  }
+
+  period
+}

@@ -15,6 +15,7 @@ import ./database
 import ./fleet
 import ./levels
 import ./outages
+import ./reports
 import ./roster
 import ./schedule
 
@@ -25,6 +26,7 @@ fn add_routes(edit router: http.Router<Text>) {
   outages.add_routes(edit router)
   roster.add_routes(edit router)
   schedule.add_routes(edit router)
+  reports.add_routes(edit router)
   router.health("/healthz", () => true)
 }
 

@@ -253,3 +253,56 @@ test "an import saves all of its flights or none, and updates those that are the
     expect flights.int_at("items.size") == 2 and flights.int_at("items.0.category") == 7
   })
 }
+
+// ## Assignments
+
+fn span(from: Str, until: Str) -> Text { "from={at(from)}&until={at(until)}" }
+
+// Vehicles 1 to 3 each need one driver, and drivers 1 to 3 are on duty from 06:00 to 18:00.
+// Category 7 takes any two of the vehicles, and category 9 takes all three.
+fn open_station() {
+  set_level(7, 2, 12_000, 800)
+  set_level(9, 3, 18_000, 1200)
+  for n in 1..=3 {
+    _ = add_vehicle("Crash {n}", 6000, 400, ["driver"])
+    _ = created(post_shift(chief(), add_firefighter("Driver {n}", ["driver"]), "06:00", "18:00"))
+  }
+}
+
+// Each of a list's periods, as in "06:00-18:00".
+fn periods_in(reply: Reply, list: Str = "items") -> List<Text> {
+  List.filled_by(reply.int_at("{list}.size"), n => {
+    (from, until) = (reply.text_at("{list}.{n}.starts_at"), reply.text_at("{list}.{n}.ends_at"))
+    "{from[11..16]}-{until[11..16]}"
+  })
+}
+
+test "crews follow the shifts and the outages" {
+  with_server(() => {
+    open_station()
+    _ = created(post_outage(chief(), 1, "12:00"))
+    reply = hire("mo", :mechanic).get("/assignments?{span("05:00", "19:00")}")
+    expect periods_in(reply) == ["05:00-06:00", "06:00-12:00", "12:00-18:00", "18:00-19:00"]
+    expect reply.int_at("items.0.crews.size") == 0 and reply.int_at("items.1.crews.size") == 3
+    expect reply.json_at("items.2.crews")
+      == `[{"vehicle_id":2,"firefighter_ids":[1]},{"vehicle_id":3,"firefighter_ids":[2]}]`
+    expect reply.json_at("items.2.protection")
+      == `{"vehicles":2,"water_liters":12000,"foam_liters":800}`
+  })
+}
+
+test "a report is for up to 31 days, in any year" {
+  with_server(() => {
+    open_station()
+    for (query, status) in [
+      ("from=2027-03-01T00:00:00Z&until=2027-04-01T00:00:00Z", 200),
+      ("from=2027-03-01T00:00:00Z&until=2027-04-01T00:00:01Z", 400),
+      ("from=2027-03-01T00:00:00Z&until=2027-03-01T00:00:00Z", 400),
+      ("from=2027-03-01T00:00:00Z", 400),
+      ("from=0000-01-01T00:00:00Z&until=0000-01-02T00:00:00Z", 200),
+      ("from=9999-12-31T00:00:00Z&until=9999-12-31T23:59:59Z", 200),
+    ] {
+      expect (query, chief().get("/assignments?{query}").status()) == (query, status)
+    }
+  })
+}

@@ -14,6 +14,10 @@ pub fn Period.overlaps(self, other: Period) -> Bool {
   @starts_at < other.ends_at and other.starts_at < @ends_at
 }
 
+pub fn Period.widened(self, margin: Duration) -> Period {
+  Period { starts_at: @starts_at - margin, ends_at: @ends_at + margin }
+}
+
 // Returns the parts of this period that are in none of `taken`, which may overlap and be in any
 // order. Each part is as long as it can be.
 pub fn Period.without(self, taken: [Period]) -> List<Period> {
