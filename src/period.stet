@@ -14,6 +14,16 @@ pub fn Period.overlaps(self, other: Period) -> Bool {
   @starts_at < other.ends_at and other.starts_at < @ends_at
 }
 
+pub fn Period.within(self, other: Period) -> Period {
+  require @overlaps(other)
+
+  Period { starts_at: max(@starts_at, other.starts_at), ends_at: min(@ends_at, other.ends_at) }
+}
+
+pub fn Period.stretched_over(self, other: Period) -> Period {
+  Period { starts_at: min(@starts_at, other.starts_at), ends_at: max(@ends_at, other.ends_at) }
+}
+
 pub fn Period.widened(self, margin: Duration) -> Period {
   Period { starts_at: @starts_at - margin, ends_at: @ends_at + margin }
 }

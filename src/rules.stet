@@ -1,10 +1,14 @@
 // SPEC.md's rules, in the terms that claims use. None of this runs, and it calls none of the code
 // that it judges.
 import ./period { Period }
-import ./station { Crew, Firefighter, Protection, Station, Vehicle }
+import ./station { Crew, Firefighter, Flight, Protection, Station, Vehicle }
 
 pub spec fn is_during(moment: Moment, period: Period) -> Bool {
   period.starts_at <= moment and moment < period.ends_at
+}
+
+pub spec fn share_a_moment(one: Period, other: Period) -> Bool {
+  max(one.starts_at, other.starts_at) < min(one.ends_at, other.ends_at)
 }
 
 pub spec fn is_serviceable(vehicle: Vehicle, moment: Moment) -> Bool {
@@ -64,4 +68,22 @@ pub spec fn is_total_of(protection: Protection, station: Station, crews: [Crew])
   protection.vehicles == crews.size
     and protection.water_liters == water_of(station, crews)
     and protection.foam_liters == foam_of(station, crews)
+}
+
+pub spec fn is_at_least(provided: Protection, required: Protection) -> Bool {
+  provided.vehicles >= required.vehicles
+    and provided.water_liters >= required.water_liters
+    and provided.foam_liters >= required.foam_liters
+}
+
+pub spec fn are_enough(station: Station, crews: [Crew], flight: Flight) -> Bool {
+  crews.size >= flight.required.vehicles
+    and water_of(station, crews) >= flight.required.water_liters
+    and foam_of(station, crews) >= flight.required.foam_liters
+}
+
+pub spec fn can_be_covered(station: Station, flight: Flight, moment: Moment) -> Bool {
+  any crews: List<Crew> {
+    can_stand_by(station, crews, moment) and are_enough(station, crews, flight)
+  }
 }

@@ -23,8 +23,20 @@ pub spec fn fill(spells: [Spell], period: Period) -> Bool {
     and every i in 1..spells.size { spells[i - 1].period.ends_at == spells[i].period.starts_at }
 }
 
+pub spec fn are_in_order(spells: [Spell]) -> Bool {
+  every j in 0..spells.size {
+    every i in 0..j { spells[i].period.ends_at <= spells[j].period.starts_at }
+  }
+}
+
 pub fn assign(station: Station, flights: [Flight], period: Period) -> List<Spell> {
-  claim fill(result, period)
+  claim fill(result, period) and are_in_order(result)
+  claim every moment: Moment {
+    if is_during(moment, period) {
+      any spell in result { is_during(moment, spell.period) }
+    }
+  }
+
   claim every spell in result { spell.keeps_rules(station) }
 
   var spells = List<Spell>(), starts_at = period.starts_at
@@ -34,6 +46,13 @@ pub fn assign(station: Station, flights: [Flight], period: Period) -> List<Spell
     } else {
       spells[0].period.starts_at == period.starts_at
         and spells[spells.size - 1].period.ends_at == starts_at
+    }
+
+    invariant every spell in spells { spell.period.ends_at <= starts_at }
+    invariant every moment: Moment {
+      if period.starts_at <= moment < starts_at {
+        any spell in spells { is_during(moment, spell.period) }
+      }
     }
 
     span = Period { starts_at, ends_at: until }

@@ -1,0 +1,126 @@
+// Compares the assigned crews with each flight.
+import ./period { Period }
+import ./rules { can_be_covered, is_at_least, is_during, share_a_moment }
+import ./station { Flight, Protection, Station }
+import ./timeline { Spell }
+
+pub data Shortfall { period: Period, provided: Protection }
+
+// `position` is the flight's, in the list that was assessed. `lowest` has the least of each measure
+// during its standby period.
+pub data Finding { position: Size, lowest: Protection, shortfalls: List<Shortfall> }
+
+// Returns a finding for each flight that's on standby at some time in `period`, which is about the
+// whole of its standby period.
+pub fn assess(station: Station, flights: [Flight], period: Period) -> List<Finding> {
+  // No flight is left out.
+  claim every position, flight in flights {
+    if share_a_moment(flight.standby, period) {
+      any finding in result { finding.position == position }
+    }
+  }
+
+  // No shortfall is hidden.
+  claim every finding in result {
+    finding.position < flights.size
+      and reports_all(finding.shortfalls, station, flights[finding.position])
+  }
+
+  spells = timeline.assign(station, flights, reach_of(flights, period))
+  var findings = List<Finding>()
+  for position, flight in flights {
+    if not flight.standby.overlaps(period) { continue }
+    lowest = lowest_of(spells_during(spells, flight.standby))
+    findings.push(Finding { position, lowest, shortfalls: shortfalls_of(flight, spells) })
+  }
+
+  findings
+}
+
+pub spec fn reports_all(shortfalls: [Shortfall], station: Station, flight: Flight) -> Bool {
+  every moment: Moment {
+    if is_during(moment, flight.standby) {
+      can_be_covered(station, flight, moment)
+        or any shortfall in shortfalls { is_during(moment, shortfall.period) }
+    }
+  }
+}
+
+// Returns `period`, stretched over the standby period of each flight that it overlaps.
+fn reach_of(flights: [Flight], period: Period) -> Period {
+  claim every flight in flights {
+    if share_a_moment(flight.standby, period) {
+      result.starts_at <= flight.standby.starts_at and flight.standby.ends_at <= result.ends_at
+    }
+  }
+
+  var reach = period
+  for flight in flights {
+    if flight.standby.overlaps(period) { reach = reach.stretched_over(flight.standby) }
+  }
+
+  reach
+}
+
+// Returns the parts of the flight's standby period in which a spell provides too little.
+pub fn shortfalls_of(flight: Flight, spells: [Spell]) -> List<Shortfall> {
+  proved require timeline.are_in_order(spells)
+  claim every spell in spells {
+    if share_a_moment(spell.period, flight.standby)
+        and not is_at_least(spell.protection, flight.required) {
+      any shortfall in result {
+        is_common_part(shortfall.period, spell.period, flight.standby)
+      }
+    }
+  }
+
+  // There are no false alarms.
+  claim every shortfall in result {
+    not is_at_least(shortfall.provided, flight.required) and any spell in spells {
+      spell.protection == shortfall.provided
+        and is_common_part(shortfall.period, spell.period, flight.standby)
+    }
+  }
+
+  var shortfalls = List<Shortfall>()
+  for spell in spells_during(spells, flight.standby) {
+    if spell.protection.meets(flight.required) { continue }
+    shortfalls.push(Shortfall {
+      period: spell.period.within(flight.standby),
+      provided: spell.protection,
+    })
+  }
+
+  shortfalls
+}
+
+pub spec fn is_common_part(part: Period, one: Period, other: Period) -> Bool {
+  part.starts_at == max(one.starts_at, other.starts_at)
+    and part.ends_at == min(one.ends_at, other.ends_at)
+}
+
+fn spells_during(spells: [Spell], period: Period) -> [Spell] {
+  proved require timeline.are_in_order(spells)
+  claim every spell in spells {
+    if share_a_moment(spell.period, period) { result.has(spell) }
+  }
+
+  claim every spell in result { spells.has(spell) and share_a_moment(spell.period, period) }
+
+  first = spells.partition_point(spell => spell.period.ends_at <= period.starts_at)
+  end = spells.partition_point(spell => spell.period.starts_at < period.ends_at)
+  spells[first..end]
+}
+
+fn lowest_of(spells: [Spell]) -> Protection {
+  var lowest = spells[0].protection
+  for spell in spells {
+    lowest = Protection {
+      vehicles: min(lowest.vehicles, spell.protection.vehicles),
+      water_liters: min(lowest.water_liters, spell.protection.water_liters),
+      foam_liters: min(lowest.foam_liters, spell.protection.foam_liters),
+    }
+  }
+
+  lowest
+}
