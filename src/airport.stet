@@ -1,4 +1,5 @@
 // Reads what the planner needs from the database, in one transaction.
+import json { Json }
 import sql { Row }
 import server/db { Tx }
 import ./access
@@ -7,7 +8,7 @@ import ./levels { Level }
 import ./period { Period }
 import ./station { Firefighter, Flight, Protection, Station, Vehicle }
 
-pub data Listing is Row { id: Int, number: Text, scheduled_at: Moment, category: Int }
+pub data Listing is Json, Row { id: Int, number: Text, scheduled_at: Moment, category: Int }
 pub data Scheduled { listing: Listing, flight: Flight }
 
 pub data Airport { station: Station, schedule: List<Scheduled> }

@@ -306,3 +306,77 @@ test "a report is for up to 31 days, in any year" {
     }
   })
 }
+
+// ## Coverage
+
+// The numbers of the flights that are short at any time of the day.
+fn short_flights() -> List<Text> {
+  reply = chief().get("/shortfalls?{span("00:00", "23:59")}")
+  List.filled_by(reply.int_at("items.size"), n => reply.text_at("items.{n}.flight.number"))
+}
+
+test "an outage leaves the larger aircraft short, and the report says when and by how much" {
+  with_server(() => {
+    open_station()
+    _ = (add_flight("Small", "10:00", 7), add_flight("Large", "10:05", 9))
+    expect short_flights().is_empty()
+    _ = created(post_outage(chief(), 1, "10:10"))
+    expect short_flights() == ["Large"]
+
+    // The shortfall is after the minute that's asked about, but in the same standby period.
+    reply = chief().get("/coverage?{span("09:50", "09:51")}")
+    expect reply.json_at("items.0.is_covered") == "true"
+    expect reply.json_at("items.1.is_covered") == "false"
+    expect reply.json_at("items.1.lowest")
+      == `{"vehicles":2,"water_liters":12000,"foam_liters":800}`
+    expect periods_in(reply, "items.1.shortfalls") == ["10:10-10:20"]
+    expect reply.json_at("items.1.shortfalls.0.missing")
+      == `{"vehicles":1,"water_liters":6000,"foam_liters":400}`
+  })
+}
+
+test "a flight is short if its standby period outlasts the shift, at either end" {
+  with_server(() => {
+    open_station()
+    for clock in ["06:14", "06:15", "17:45", "17:46"] { _ = add_flight(clock, clock, 7) }
+    expect short_flights() == ["06:14", "17:46"]
+  })
+}
+
+test "a change of level, qualification or tank shows in the next report" {
+  with_server(() => {
+    open_station()
+    _ = add_flight("AB 1", "10:00", 9)
+    set_level(9, 3, 18_001, 1200)
+    expect short_flights() == ["AB 1"]
+    expect chief().patch("/vehicles/1", `{"water_liters":6001}`).status() == 200
+    expect short_flights().is_empty()
+    expect chief().patch("/firefighters/1", `{"qualifications":["turret"]}`).status() == 200
+    expect short_flights() == ["AB 1"]
+  })
+}
+
+test "a standby period may have unequal sides" {
+  with_server(() => {
+    open_station()
+    early = level_body(1, 1, 1).replace(`before":15`, `before":240`)
+    expect chief().put("/levels/1", early).status() == 200
+    _ = add_flight("AB 1", "09:00", 1)
+    for minute in [span("05:00", "05:01"), span("09:14", "09:15")] {
+      reply = chief().get("/coverage?{minute}")
+      expect reply.text_at("items.0.standby.ends_at") == at("09:15")
+      expect periods_in(reply, "items.0.shortfalls") == ["05:00-06:00"]
+    }
+  })
+}
+
+test "a flight at the last minute of the calendar is reported like any other" {
+  with_server(() => {
+    open_station()
+    late = `{"number":"AB 1","scheduled_at":"9999-12-31T23:59:00Z","category":7}`
+    _ = created(chief().post("/flights", late))
+    reply = chief().get("/shortfalls?from=9999-12-31T23:00:00Z&until=9999-12-31T23:59:00Z")
+    expect reply.int_at("items.size") == 1
+    expect reply.text_at("items.0.standby.ends_at") == "+010000-01-01T00:14:00.000Z"
+  })
+}

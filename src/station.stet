@@ -31,6 +31,14 @@ pub fn Protection.meets(self, required: Protection) -> Bool {
     and @foam_liters >= required.foam_liters
 }
 
+pub fn Protection.missing_from(self, required: Protection) -> Protection {
+  Protection {
+    vehicles: max(required.vehicles - @vehicles, 0),
+    water_liters: max(required.water_liters - @water_liters, 0),
+    foam_liters: max(required.foam_liters - @foam_liters, 0),
+  }
+}
+
 pub fn Protection.plus(self, vehicle: Vehicle) -> Protection {
   Protection {
     vehicles: @vehicles + 1,
