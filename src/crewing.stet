@@ -94,6 +94,8 @@ fn Search.extend(self, seating: Seating, candidates: [Size], edit best: List<Lin
 
   for next in 0..possible.size {
     if is_matched(best, @upper_bound(seating, possible[next..])) { return }
+
+    // allow(may-not-terminate): each call has fewer candidates.
     @extend(larger[next], possible[next + 1..], edit best)
   }
 }
@@ -143,6 +145,8 @@ fn Search.fill(self, post: Post, edit posts: List<Post?>, edit asked: List<Bool>
   for person in qualified {
     if asked[person] { continue }
     asked[person] = true
+
+    // allow(may-not-terminate): each call has one more person marked as asked.
     if posts[person] is some(vacated) and @fill(vacated, edit posts, edit asked) {
       posts[person] = post
       return true

@@ -1,7 +1,7 @@
 // SPEC.md's rules, in the terms that claims use. None of this runs, and it calls none of the code
 // that it judges.
 import ./period { Period }
-import ./station { Crew, Firefighter, Flight, Protection, Station, Vehicle }
+import ./station { Crew, Firefighter, Flight, Protection, Resource, Station, Vehicle }
 
 pub spec fn is_during(moment: Moment, period: Period) -> Bool {
   period.starts_at <= moment and moment < period.ends_at
@@ -85,5 +85,33 @@ pub spec fn are_enough(station: Station, crews: [Crew], flight: Flight) -> Bool 
 pub spec fn can_be_covered(station: Station, flight: Flight, moment: Moment) -> Bool {
   any crews: List<Crew> {
     can_stand_by(station, crews, moment) and are_enough(station, crews, flight)
+  }
+}
+
+pub spec fn is_there(station: Station, resource: Resource, moment: Moment) -> Bool {
+  match resource {
+    :vehicle(id) => station.vehicles.get(id) is some(vehicle) and is_serviceable(vehicle, moment)
+    :firefighter(id) =>
+      station.firefighters.get(id) is some(firefighter) and is_on_duty(firefighter, moment)
+  }
+}
+
+pub spec fn leave_out(crews: [Crew], spared: Resource) -> Bool {
+  match spared {
+    :vehicle(id) => every crew in crews { crew.vehicle_id != id }
+    :firefighter(id) => every crew in crews { not crew.firefighter_ids.has(id) }
+  }
+}
+
+pub spec fn can_do_without(
+  station: Station,
+  spared: Resource,
+  flights: [Flight],
+  moment: Moment,
+) -> Bool {
+  any crews: List<Crew> {
+    can_stand_by(station, crews, moment) and leave_out(crews, spared) and every flight in flights {
+      if is_during(moment, flight.standby) { are_enough(station, crews, flight) }
+    }
   }
 }

@@ -16,6 +16,9 @@ pub data Firefighter { qualifications: List<Text>, shifts: List<Period>, away: L
 // Both are keyed by id.
 pub data Station { vehicles: Map<Int, Vehicle>, firefighters: Map<Int, Firefighter> }
 
+// One vehicle or one firefighter, by id.
+pub type Resource = vehicle(Int) | firefighter(Int)
+
 // The firefighters are in the order of the vehicle's seats.
 pub data Crew is Json { vehicle_id: Int, firefighter_ids: List<Int> }
 
@@ -59,4 +62,14 @@ pub fn Station.changes(self) -> List<Moment> {
   for _, vehicle in @vehicles { periods.extend(vehicle.away) }
   for _, firefighter in @firefighters { periods.extend(firefighter.shifts + firefighter.away) }
   periods.map(period => period.starts_at) + periods.map(period => period.ends_at)
+}
+
+pub fn Station.without(self, spared: Resource) -> Station {
+  var rest = copy self
+  match spared {
+    :vehicle(id) => _ = rest.vehicles.swap_remove(id)
+    :firefighter(id) => _ = rest.firefighters.swap_remove(id)
+  }
+
+  rest
 }

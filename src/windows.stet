@@ -1,0 +1,140 @@
+// Finds when a vehicle or a firefighter can be spared.
+part proofs/windows
+
+import ./coverage
+import ./period { Period }
+import ./rules {
+  can_be_covered, can_do_without, can_stand_by, is_at_least, is_ready, is_total_of, leave_out,
+  is_during, is_there, share_a_moment,
+}
+import ./station { Flight, Resource, Station }
+import ./timeline { Spell }
+
+// Returns the longest windows in `period`, in order. Any part of a window is safe too.
+pub fn find(station: Station, flights: [Flight], spared: Resource, period: Period) -> List<Period> {
+  // At each moment of a window, one assignment that leaves them out covers every flight on standby.
+  claim every window in result {
+    every moment: Moment {
+      if is_during(moment, window) { can_do_without(station, spared, flights, moment) }
+    }
+  }
+
+  // A flight that a window touches can be covered for all of its standby period.
+  claim every window in result {
+    every flight in flights {
+      if share_a_moment(window, flight.standby) {
+        every moment: Moment {
+          if is_during(moment, flight.standby) { can_be_covered(station, flight, moment) }
+        }
+      }
+    }
+  }
+
+  // Nobody is spared who isn't there.
+  claim every window in result {
+    every moment: Moment {
+      if is_during(moment, window) { is_there(station, spared, moment) }
+    }
+  }
+
+  period.without(
+    times_needed(station, flights, spared, period)
+      + standby_of_short_flights(station, flights, period)
+      + times_absent(station, spared, period)
+  )
+}
+
+fn times_needed(
+  station: Station,
+  flights: [Flight],
+  spared: Resource,
+  period: Period,
+) -> List<Period> {
+  claim every moment: Moment {
+    if is_during(moment, period) {
+      can_do_without(station, spared, flights, moment)
+        or any needed in result { is_during(moment, needed) }
+    }
+  }
+
+  rest = station.without(spared)
+  spells = timeline.assign(rest, flights, period)
+  needed = times_short(flights, spells)
+
+  prove every moment: Moment {
+    if is_during(moment, period) and not any short in needed { is_during(moment, short) } {
+      can_do_without(station, spared, flights, moment)
+    }
+  } by {
+    if spells.first_where(spell => is_during(moment, spell.period)) is some(spell) {
+      prove every flight in flights {
+        if is_during(moment, flight.standby) { is_at_least(spell.protection, flight.required) }
+      }
+
+      the_rest_will_do(station, rest, spared, flights, spell, moment)
+    }
+  }
+
+  needed
+}
+
+fn times_short(flights: [Flight], spells: [Spell]) -> List<Period> {
+  proved require timeline.are_in_order(spells)
+  claim every flight in flights { has_shortfalls_of(result, flight, spells) }
+
+  var periods = List<Period>()
+  for done, flight in flights {
+    invariant every earlier in flights[..done] { has_shortfalls_of(periods, earlier, spells) }
+
+    periods += coverage.shortfalls_of(flight, spells).map(shortfall => shortfall.period)
+  }
+
+  periods
+}
+
+spec fn has_shortfalls_of(periods: [Period], flight: Flight, spells: [Spell]) -> Bool {
+  every spell in spells {
+    if share_a_moment(spell.period, flight.standby)
+        and not is_at_least(spell.protection, flight.required) {
+      any period in periods {
+        coverage.is_common_part(period, spell.period, flight.standby)
+      }
+    }
+  }
+}
+
+fn standby_of_short_flights(station: Station, flights: [Flight], period: Period) -> List<Period> {
+  claim every flight in flights {
+    if share_a_moment(flight.standby, period) and not result.has(flight.standby) {
+      every moment: Moment {
+        if is_during(moment, flight.standby) { can_be_covered(station, flight, moment) }
+      }
+    }
+  }
+
+  var periods = List<Period>()
+  findings = coverage.assess(station, flights, period)
+  for done, finding in findings {
+    invariant every earlier in findings[..done] {
+      earlier.shortfalls.is_empty() or periods.has(flights[earlier.position].standby)
+    }
+
+    if not finding.shortfalls.is_empty() { periods.push(flights[finding.position].standby) }
+  }
+
+  periods
+}
+
+fn times_absent(station: Station, spared: Resource, period: Period) -> List<Period> {
+  claim every moment: Moment {
+    if is_during(moment, period) {
+      is_there(station, spared, moment) or any absence in result { is_during(moment, absence) }
+    }
+  }
+
+  match spared {
+    :vehicle(id) => copy station.vehicles[id].away
+    :firefighter(id) =>
+      station.firefighters[id].away + period.without(station.firefighters[id].shifts)
+  }
+}

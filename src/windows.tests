@@ -1,0 +1,83 @@
+import random
+import ./samples {
+  can_cover_all, falls_in, hour, hours, level, on_duty, random_flights, random_period,
+  random_station, station_of, truck,
+}
+import ./station { Firefighter, Vehicle }
+
+const sample: Station = station_of(
+  [truck(6, 2, ["driver"]), Vehicle { ..truck(4, 1, ["driver"]), away: [hours(8, 9)] }],
+  [on_duty(["driver"]), Firefighter { qualifications: ["driver"], shifts: [hours(1, 11)] }],
+)
+
+test "a vehicle is spared while the other is enough" {
+  flights = [
+    Flight { standby: hours(2, 3), required: level(1, 4, 1) },
+    Flight { standby: hours(4, 5), required: level(1, 4, 2) },
+  ]
+  expect find(sample, flights, :vehicle(1), hours(0, 12)) == [hours(0, 4), hours(5, 12)]
+  expect find(sample, flights, :vehicle(2), hours(0, 12)) == [hours(0, 8), hours(9, 12)]
+}
+
+test "a firefighter is spared only from a shift" {
+  expect find(sample, [], :firefighter(2), hours(0, 12)) == [hours(1, 11)]
+}
+
+test "no window touches a flight that's short at some other time" {
+  flights = [Flight { standby: hours(5, 9), required: level(2, 0, 0) }]
+  idle = Station {
+    ..sample,
+    firefighters: Map.of_pairs([1, 2, 3].map(id => (id, on_duty(["driver"])))),
+  }
+
+  expect find(idle, flights, :firefighter(3), hours(0, 7)) == [hours(0, 5)]
+}
+
+fn sent_away(given: Station, spared: Resource, period: Period) -> Station {
+  var changed = copy given
+  match spared {
+    :vehicle(id) => changed.vehicles[id].away.push(period)
+    :firefighter(id) => changed.firefighters[id].away.push(period)
+  }
+
+  changed
+}
+
+fn is_present(given: Station, spared: Resource, at: Moment) -> Bool {
+  match spared {
+    :vehicle(id) => not falls_in(given.vehicles[id].away, at)
+    :firefighter(id) =>
+      falls_in(given.firefighters[id].shifts, at) and not falls_in(given.firefighters[id].away, at)
+  }
+}
+
+fn resources_of(given: Station) -> List<Resource> {
+  given.vehicles.keys().map(id => Resource.vehicle(id))
+    + given.firefighters.keys().map(id => Resource.firefighter(id))
+}
+
+test "taking a whole window leaves no flight that it touches short" (seed: u32) {
+  var rng = random.new(seed)
+  (given, flights) = (random_station(edit rng), random_flights(edit rng))
+  for spared in resources_of(given) {
+    for window in find(given, flights, spared, random_period(edit rng)) {
+      findings = coverage.assess(sent_away(given, spared, window), flights, window)
+      expect findings.all(finding => finding.shortfalls.is_empty())
+    }
+  }
+}
+
+test "every hour that the model can spare is offered" (seed: u32) {
+  var rng = random.new(seed)
+  (given, flights) = (random_station(edit rng), random_flights(edit rng))
+  spared = rng.choice(resources_of(given)) else return
+  offered = find(given, flights, spared, hours(0, 12))
+  for n in 0..12 {
+    reduced = sent_away(given, spared, hours(n, n + 1))
+    touched =
+      flights.filter(flight => falls_in([flight.standby], hour(n))).map(flight => flight.standby)
+    is_safe = List.filled_by(12, hour)
+      .all(at => not falls_in(touched, at) or can_cover_all(reduced, flights, at))
+    if is_safe and is_present(given, spared, hour(n)) { expect falls_in(offered, hour(n)) }
+  }
+}
