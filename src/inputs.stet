@@ -33,7 +33,7 @@ const max_days = 31
 
 // Refuses a period that's too long to plan in one request.
 pub fn plannable(period: Period) -> Period {
-  if period.ends_at - period.starts_at > 24h * max_days {
+  if period.duration() > 24h * max_days {
     fail error.bad_request("A period can be {max_days} days at most.", code: "too_long")
   }
 

@@ -18,6 +18,7 @@ import ./outages
 import ./reports
 import ./roster
 import ./schedule
+import ./sparing
 
 fn add_routes(edit router: http.Router<Text>) {
   accounts.add_routes(edit router)
@@ -27,6 +28,7 @@ fn add_routes(edit router: http.Router<Text>) {
   roster.add_routes(edit router)
   schedule.add_routes(edit router)
   reports.add_routes(edit router)
+  sparing.add_routes(edit router)
   router.health("/healthz", () => true)
 }
 

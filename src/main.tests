@@ -380,3 +380,39 @@ test "a flight at the last minute of the calendar is reported like any other" {
     expect reply.text_at("items.0.standby.ends_at") == "+010000-01-01T00:14:00.000Z"
   })
 }
+
+// ## Windows
+
+fn windows_of(path: Str, more: Str = "") -> List<Text> {
+  periods_in(chief().get("{path}/windows?{span("05:00", "19:00")}{more}"))
+}
+
+test "windows avoid the flights that need everyone, and are long enough for the job" {
+  with_server(() => {
+    open_station()
+    _ = (
+      add_flight("AB 1", "08:00", 7),
+      add_flight("AB 2", "10:00", 9),
+      add_flight("AB 3", "11:30", 9),
+    )
+    expect windows_of("/vehicles/1") == ["05:00-09:45", "10:15-11:15", "11:45-19:00"]
+    expect windows_of("/firefighters/1") == ["06:00-09:45", "10:15-11:15", "11:45-18:00"]
+    expect windows_of("/vehicles/1", "&minutes=60").size == 3
+    expect windows_of("/vehicles/1", "&minutes=61") == ["05:00-09:45", "11:45-19:00"]
+    expect windows_of("/vehicles/1", "&minutes={Int.max_value()}").is_empty()
+    for path in ["/vehicles/4", "/firefighters/4"] {
+      expect chief().get("{path}/windows?{span("05:00", "19:00")}").status() == 404
+    }
+  })
+}
+
+test "no window is offered in a standby period that turns short after the search ends" {
+  with_server(() => {
+    open_station()
+    _ = add_flight("AB 1", "10:00", 7)
+    before_it = "/vehicles/1/windows?{span("09:00", "09:46")}"
+    expect periods_in(chief().get(before_it)) == ["09:00-09:46"]
+    for vehicle in [2, 3] { _ = created(post_outage(chief(), vehicle, "10:14")) }
+    expect periods_in(chief().get(before_it)) == ["09:00-09:45"]
+  })
+}

@@ -8,6 +8,7 @@ pub data Period { starts_at: Moment, ends_at: Moment }
 pub Period is Json
 pub Period is Row
 
+pub fn Period.duration(self) -> Duration { @ends_at - @starts_at }
 pub fn Period.has(self, moment: Moment) -> Bool { @starts_at <= moment < @ends_at }
 
 pub fn Period.overlaps(self, other: Period) -> Bool {

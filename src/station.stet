@@ -64,6 +64,13 @@ pub fn Station.changes(self) -> List<Moment> {
   periods.map(period => period.starts_at) + periods.map(period => period.ends_at)
 }
 
+pub fn Station.has(self, resource: Resource) -> Bool {
+  match resource {
+    :vehicle(id) => @vehicles.has(id)
+    :firefighter(id) => @firefighters.has(id)
+  }
+}
+
 pub fn Station.without(self, spared: Resource) -> Station {
   var rest = copy self
   match spared {
