@@ -141,3 +141,30 @@ pub Flights is row_ids.Table {
 
 pub fn flights() -> Rows<Flights> { Flights.rows().read_only() }
 pub fn flights_for(_: Scheduler) -> Writable<Flights, Everyone> { Flights.rows() }
+
+pub type Bookings {}
+Bookings is tables.Shared { name = "booking" }
+
+pub Bookings is row_ids.Table {
+  Key = Int
+  fn column() -> row_ids.Column { Bookings.whole().ids_in("id") }
+}
+
+pub fn bookings() -> Rows<Bookings> { Bookings.rows().read_only() }
+
+pub fn vehicle_bookings_for(_: Mechanic) -> Writable<Bookings, Everyone> {
+  Bookings.rows().restrict_to("vehicle_id is not null")
+}
+
+pub fn firefighter_bookings_for(_: WatchOfficer) -> Writable<Bookings, Everyone> {
+  Bookings.rows().restrict_to("firefighter_id is not null")
+}
+
+// A booking is canceled by the trade that makes it.
+pub fn bookings_to_cancel(
+  caller: SignedIn<Text>,
+  is_of_vehicle: Bool,
+) -> Writable<Bookings, Everyone> {
+  require_trade(caller, if is_of_vehicle { :mechanic } else { :watch_officer })
+  Bookings.rows().where("(vehicle_id is not null) = {is_of_vehicle}")
+}

@@ -79,7 +79,11 @@ fn load_vehicles(edit tx: Tx, horizon: Period) -> Map<Int, Vehicle> {
     from {access.outages()}
     where starts_at < {horizon.ends_at} and (ends_at is null or ends_at > {horizon.starts_at})
     """)
-  for outage in outages { vehicles[outage.id].away.push(outage.period) }
+  bookings = tx.all<PeriodOf>("""
+    select vehicle_id as id, starts_at, ends_at from {access.bookings()}
+    where vehicle_id is not null and starts_at < {horizon.ends_at} and ends_at > {horizon.starts_at}
+    """)
+  for away in outages + bookings { vehicles[away.id].away.push(away.period) }
   vehicles
 }
 
@@ -96,5 +100,12 @@ fn load_firefighters(edit tx: Tx, horizon: Period) -> Map<Int, Firefighter> {
     where starts_at < {horizon.ends_at} and ends_at > {horizon.starts_at}
     """)
   for shift in shifts { firefighters[shift.id].shifts.push(shift.period) }
+
+  bookings = tx.all<PeriodOf>("""
+    select firefighter_id as id, starts_at, ends_at from {access.bookings()}
+    where firefighter_id is not null
+      and starts_at < {horizon.ends_at} and ends_at > {horizon.starts_at}
+    """)
+  for away in bookings { firefighters[away.id].away.push(away.period) }
   firefighters
 }

@@ -92,5 +92,21 @@ pub Migrations is db.Schema {
           constraint listed_once unique (scheduled_at, number))
         """,
     ),
+    db.step(
+      "create_booking",
+      """
+        create table booking (
+          id bigserial primary key,
+          vehicle_id bigint references vehicle on delete cascade,
+          firefighter_id bigint references firefighter on delete cascade,
+          starts_at timestamptz not null,
+          ends_at timestamptz not null check (starts_at < ends_at),
+          reason text not null,
+          check (num_nonnulls(vehicle_id, firefighter_id) = 1));
+        create index on booking (vehicle_id);
+        create index on booking (firefighter_id);
+        create index on booking (ends_at)
+        """,
+    ),
   ]
 }

@@ -11,6 +11,7 @@ import server/db { Db, Tx }
 import server/http
 import ./access { Role }
 import ./accounts
+import ./bookings
 import ./database
 import ./fleet
 import ./levels
@@ -29,6 +30,7 @@ fn add_routes(edit router: http.Router<Text>) {
   schedule.add_routes(edit router)
   reports.add_routes(edit router)
   sparing.add_routes(edit router)
+  bookings.add_routes(edit router)
   router.health("/healthz", () => true)
 }
 

@@ -3,7 +3,7 @@ import json
 import keys { FakeKeys }
 import tasks
 import server/db { Schema }
-import server/scenarios { Reply, TestClient, anonymous, as_user }
+import server/scenarios { Reply, TestClient, anonymous, as_user, kill, start }
 import server/test_db
 
 with scenarios
@@ -414,5 +414,84 @@ test "no window is offered in a standby period that turns short after the search
     expect periods_in(chief().get(before_it)) == ["09:00-09:46"]
     for vehicle in [2, 3] { _ = created(post_outage(chief(), vehicle, "10:14")) }
     expect periods_in(chief().get(before_it)) == ["09:00-09:45"]
+  })
+}
+
+// ## Bookings
+
+fn book(client: TestClient, path: Str, from: Str, until: Str) -> Reply {
+  body = json.object().put("starts_at", at(from)).put("ends_at", at(until)).put("reason", "planned")
+  client.post("{path}/bookings", body.finish())
+}
+
+test "a booking has to lie inside a window, and uses it up" {
+  with_server(() => {
+    open_station()
+    _ = (add_flight("AB 1", "08:00", 7), add_flight("AB 2", "10:00", 9))
+    expect book(chief(), "/vehicles/1", "07:00", "09:46").text_at("code") == "no_window"
+    expect book(chief(), "/vehicles/1", "09:00", "07:00").status() == 400
+    expect book(chief(), "/vehicles/4", "07:00", "09:00").status() == 404
+    id = created(book(chief(), "/vehicles/1", "07:00", "09:45"))
+    expect short_flights().is_empty()
+    expect book(chief(), "/vehicles/1", "09:00", "09:30").status() == 409
+    expect windows_of("/vehicles/2") == ["05:00-07:45", "08:15-09:45", "10:15-19:00"]
+
+    // Two vehicles need only two drivers.
+    _ = created(book(chief(), "/firefighters/3", "07:00", "09:00"))
+    expect book(chief(), "/firefighters/1", "07:00", "09:00").status() == 409
+
+    expect chief().delete("/bookings/{id}").status() == 204
+    expect windows_of("/vehicles/2") == ["05:00-09:45", "10:15-19:00"]
+  })
+}
+
+test "each trade makes and cancels only its own bookings" {
+  with_server(() => {
+    open_station()
+    (mechanic, officer) = (hire("mo", :mechanic), hire("olga", :watch_officer))
+    expect book(officer, "/vehicles/1", "07:00", "08:00").status() == 403
+    expect book(mechanic, "/firefighters/1", "07:00", "08:00").status() == 403
+    service = created(book(mechanic, "/vehicles/1", "07:00", "08:00"))
+    training = created(book(officer, "/firefighters/1", "07:00", "08:00"))
+    expect officer.delete("/bookings/{service}").status() == 403
+    expect mechanic.delete("/bookings/{training}").status() == 403
+    expect mechanic.delete("/bookings/{service}").status() == 204
+    expect officer.delete("/bookings/{training}").status() == 204
+  })
+}
+
+test "of three bookings at once that are each safe alone, only one is taken" {
+  with_server(() => {
+    open_station()
+    _ = add_flight("AB 1", "10:00", 7)
+    kind = each("vehicles", "firefighters")
+    statuses = tasks.map_index(3, n => book(chief(), "/{kind}/{n + 1}", "09:00", "11:00").status())
+    expect statuses.sorted() == [201, 409, 409]
+    expect short_flights().is_empty()
+  })
+}
+
+test "a retry doesn't book twice, even if a reply is lost" {
+  with_server(() => {
+    open_station()
+    client = chief().with_header("idempotency-key", "k")
+    _ = simulate(only: [:lost_reply], () => book(client, "/vehicles/1", "09:00", "11:00"))
+    expect book(client, "/vehicles/1", "09:00", "11:00").status() == 201
+    expect chief().get("/bookings").int_at("items.size") == 1
+  })
+}
+
+test "a booking outlasts a restart, and a later breakdown shows as a shortfall" {
+  with_server(() => {
+    open_station()
+    _ = add_flight("AB 1", "10:00", 7)
+    id = created(book(chief(), "/vehicles/1", "09:00", "11:00"))
+    kill()
+    start([])
+    _ = created(post_outage(chief(), 2, "08:00"))
+    expect short_flights() == ["AB 1"]
+    expect chief().get("/bookings?from={at("10:00")}").int_at("items.0.id") == id
+    expect chief().delete("/bookings/{id}").status() == 204
+    expect short_flights().is_empty()
   })
 }

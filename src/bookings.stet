@@ -1,0 +1,85 @@
+// Windows that have been taken. A booked vehicle or firefighter doesn't count, so later windows are
+// worked out without them.
+import error
+import format { Flat }
+import json { Json }
+import sql { Everyone, Row, Writable }
+import server/db { Page, Tx }
+import server/http { Created, SignedIn }
+import server/row
+import server/row_ids { Id }
+import server/verbs { Verbs }
+import ./access { Bookings, Mechanic, WatchOfficer }
+import ./airport
+import ./inputs { Paging, Reason, Since }
+import ./period { Period }
+import ./station { Resource }
+import ./windows
+
+pub fn add_routes(edit router: http.Router<Text>) {
+  router.read("GET /bookings", list_bookings)
+  router.change("POST /vehicles/:id/bookings", book_vehicle)
+  router.change("POST /firefighters/:id/bookings", book_firefighter)
+  router.change("DELETE /bookings/:id", cancel_booking)
+}
+
+data NewBooking is Json { period: Flat<Period>, reason: Reason }
+
+data Booking is Json, Row {
+  id: Id<Bookings>,
+  vehicle_id: Int?,
+  firefighter_id: Int?,
+  period: Flat<Period>,
+  reason: Text,
+}
+
+fn list_bookings(_: SignedIn<Text>, since: Since, paging: Paging) -> Page<Booking> {
+  var rows = access.bookings()
+  if since.from is some(from) { rows = rows.where("ends_at > {from}") }
+  db.page<Booking>(rows, "starts_at, id", paging.page())
+}
+
+fn book_vehicle(mechanic: Mechanic, edit tx: Tx, id: Int, new: NewBooking) -> Created<Booking> {
+  Created(book(edit tx, access.vehicle_bookings_for(mechanic), :vehicle(id), new))
+}
+
+fn book_firefighter(
+  officer: WatchOfficer,
+  edit tx: Tx,
+  id: Int,
+  new: NewBooking,
+) -> Created<Booking> {
+  Created(book(edit tx, access.firefighter_bookings_for(officer), :firefighter(id), new))
+}
+
+// The window is worked out again in the transaction that saves it. That's serializable, so of two
+// bookings that are only safe alone, one sees the other.
+fn book(
+  edit tx: Tx,
+  bookings: Writable<Bookings, Everyone>,
+  spared: Resource,
+  new: NewBooking,
+) -> Booking {
+  period = inputs.plannable(new.period.value)
+  known = airport.load(edit tx, period)
+  if not known.station.has(spared) { fail error.not_found() }
+  if windows.find(known.station, known.flights(), spared, period) != [period] {
+    fail error.conflict("That period isn't inside a window.", code: "no_window")
+  }
+
+  vehicle_id: Int? = if spared is :vehicle(id) { id } else { none }
+  firefighter_id: Int? = if spared is :firefighter(id) { id } else { none }
+  row.required(tx.execute_one<Booking>("""
+    insert into {bookings} (vehicle_id, firefighter_id, starts_at, ends_at, reason)
+    values ({vehicle_id}, {firefighter_id}, {period.starts_at}, {period.ends_at}, {new.reason})
+    returning *
+    """))
+}
+
+fn cancel_booking(caller: SignedIn<Text>, edit tx: Tx, id: Int) {
+  booking = error.found(tx.find<Booking>(access.bookings(), id))
+  tx.delete(
+    access.bookings_to_cancel(caller, is_of_vehicle: booking.vehicle_id is not none),
+    booking,
+  )
+}
