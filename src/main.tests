@@ -2,7 +2,9 @@
 import json
 import keys { FakeKeys }
 import tasks
+import server/access_test { Customer }
 import server/db { Schema }
+import server/request_search
 import server/scenarios { Reply, TestClient, anonymous, as_user, kill, start }
 import server/test_db
 
@@ -494,4 +496,61 @@ test "a booking outlasts a restart, and a later breakdown shows as a shortfall" 
     expect chief().delete("/bookings/{id}").status() == 204
     expect short_flights().is_empty()
   })
+}
+
+// ## Every route
+
+// Sends each kind of request once, so that the tests below have one that works to start from.
+fn set_up_staff(name: Str) -> Customer {
+  boss = hire("{name} chief", :chief)
+  (scheduler, mechanic, officer) = (
+    hire("{name} scheduler", :scheduler),
+    hire("{name} mechanic", :mechanic),
+    hire("{name} officer", :watch_officer),
+  )
+
+  set_level(7, 1, 6000, 400)
+  vehicle = add_vehicle("{name} crash", 6000, 400, ["driver"])
+  firefighter = add_firefighter("{name} driver", ["driver"])
+  _ = created(post_shift(officer, firefighter, "06:00", "18:00"))
+  _ = created(post_outage(mechanic, vehicle, "17:00"))
+  _ = created(scheduler.post("/flights", flight_body("{name} 1", "10:00", 7)))
+  expect import_flights([flight_body("{name} 2", "11:00", 7)]).status() == 200
+  _ = created(book(mechanic, "/vehicles/{vehicle}", "07:00", "08:00"))
+  _ = created(book(officer, "/firefighters/{firefighter}", "07:00", "08:00"))
+  for report in [
+    "/assignments",
+    "/coverage",
+    "/shortfalls",
+    "/vehicles/{vehicle}/windows",
+    "/firefighters/{firefighter}/windows",
+  ] {
+    expect boss.get("{report}?{span("05:00", "19:00")}").status() == 200
+  }
+
+  Customer {
+    people: [boss, officer, mechanic, scheduler],
+    never_changes: [
+      ([officer, mechanic, scheduler], "select id, name, role, token_hash::text from account"),
+      ([officer, mechanic, scheduler], "select * from level"),
+      ([officer, mechanic, scheduler], "select vehicle::text from vehicle"),
+      ([officer, scheduler], "select * from outage"),
+      ([officer, scheduler], "select * from booking where vehicle_id is not null"),
+      ([mechanic, scheduler], "select firefighter::text from firefighter"),
+      ([mechanic, scheduler], "select * from shift"),
+      ([mechanic, scheduler], "select * from booking where firefighter_id is not null"),
+      ([officer, mechanic], "select * from flight"),
+    ],
+  }
+}
+
+// This finds each route by itself, including any that's added later.
+test "no route lets one trade change another's records" {
+  set_time_limit(5m)
+  access_test.run(with_server, set_up_staff, [:shared("/*")], read_rows: test_db.rows)
+}
+
+test "no generated request panics or gets a 500" (seed: request_search.Seed) {
+  set_time_limit(5m)
+  request_search.run(with_server, seed, set_up_staff)
 }
