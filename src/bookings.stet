@@ -18,9 +18,13 @@ import ./windows
 
 pub fn add_routes(edit router: http.Router<Text>) {
   router.read("GET /bookings", list_bookings)
-  router.change("POST /vehicles/:id/bookings", book_vehicle)
-  router.change("POST /firefighters/:id/bookings", book_firefighter)
   router.change("DELETE /bookings/:id", cancel_booking)
+
+  // These plan inside their transaction, which for a long booking at a busy airport takes seconds.
+  router.with(http.Options { cpu: 20s }, planning => {
+    planning.change("POST /vehicles/:id/bookings", book_vehicle)
+    planning.change("POST /firefighters/:id/bookings", book_firefighter)
+  })
 }
 
 data NewBooking is Json { period: Flat<Period>, reason: Reason }

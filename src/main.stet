@@ -28,9 +28,14 @@ fn add_routes(edit router: http.Router<Text>) {
   outages.add_routes(edit router)
   roster.add_routes(edit router)
   schedule.add_routes(edit router)
-  reports.add_routes(edit router)
-  sparing.add_routes(edit router)
   bookings.add_routes(edit router)
+
+  // A month's report at a busy airport takes seconds, and goes on behind other requests.
+  router.with(http.Options { slow: :finish }, planning => {
+    reports.add_routes(edit planning)
+    sparing.add_routes(edit planning)
+  })
+
   router.health("/healthz", () => true)
 }
 
