@@ -118,7 +118,9 @@ fn Search.upper_bound(self, seating: Seating, candidates: [Size]) -> Protection 
 
 // Returns none if the truck can't be crewed as well as the others, however people are moved.
 fn Search.with_truck(self, seating: Seating, truck: Size) -> Seating? {
+  // A match that fails is the slow kind, so first see whether there are enough people at all.
   if seating.trucks.size == @most_trucks { return none }
+  if seating.posts.count(post => post is none) < @trucks[truck].qualified.size { return none }
 
   var posts = copy seating.posts
   for seat in 0..@trucks[truck].qualified.size {
