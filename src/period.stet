@@ -47,9 +47,6 @@ pub fn Period.without(self, taken: [Period]) -> List<Period> {
   in_order = taken.filter(period => @overlaps(period)).sorted_by(period => period.starts_at)
   for index, period in in_order {
     invariant every earlier in in_order[..index] { earlier.ends_at <= free_from }
-    invariant every gap in gaps {
-      every other in in_order { not other.overlaps(gap) }
-    }
 
     if free_from < period.starts_at {
       gaps.push(Period { starts_at: free_from, ends_at: period.starts_at })

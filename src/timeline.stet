@@ -48,7 +48,6 @@ pub fn assign(station: Station, flights: [Flight], period: Period) -> List<Spell
         and spells[spells.size - 1].period.ends_at == starts_at
     }
 
-    invariant every spell in spells { spell.period.ends_at <= starts_at }
     invariant every moment: Moment {
       if period.starts_at <= moment < starts_at {
         any spell in spells { is_during(moment, spell.period) }

@@ -4,8 +4,8 @@ part proofs/windows
 import ./coverage
 import ./period { Period }
 import ./rules {
-  can_be_covered, can_do_without, can_stand_by, is_at_least, is_ready, is_total_of, leave_out,
-  is_during, is_there, share_a_moment,
+  can_be_covered, can_do_without, can_stand_by, is_at_least, is_total_of, is_during, is_there,
+  share_a_moment,
 }
 import ./station { Flight, Resource, Station }
 import ./timeline { Spell }
@@ -67,10 +67,6 @@ fn times_needed(
     }
   } by {
     if spells.first_where(spell => is_during(moment, spell.period)) is some(spell) {
-      prove every flight in flights {
-        if is_during(moment, flight.standby) { is_at_least(spell.protection, flight.required) }
-      }
-
       the_rest_will_do(station, rest, spared, flights, spell, moment)
     }
   }

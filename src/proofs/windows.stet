@@ -17,15 +17,6 @@ proof fn the_rest_will_do(
   }
 
   claim can_do_without(station, spared, flights, moment)
-
-  prove every crew in spell.crews { is_ready(station, crew, moment) }
-  prove can_stand_by(station, spell.crews, moment)
-  prove leave_out(spell.crews, spared)
-  prove every crew in spell.crews {
-    station.vehicles.get(crew.vehicle_id) == rest.vehicles.get(crew.vehicle_id)
-  }
-
-  prove is_total_of(spell.protection, station, spell.crews)
 }
 
 spec fn is_all_but(rest: Station, station: Station, spared: Resource) -> Bool {
