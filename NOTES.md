@@ -18,3 +18,15 @@ SPEC.md is silent on these. Each has the answer that the service goes by until t
 5. Windows that are each safe alone can't be booked so that together they leave a flight short.
 6. No shortfall is reported, and no window held back, when another choice of crews would have covered every flight.
 7. Only the chief sets the levels, and nobody else changes the records of another trade.
+
+## Other rules
+- When no assignment covers every flight on standby, the one that meets the most of their levels is used. Ties go to the most vehicles, then water, then foam. Each flight is compared with that one assignment.
+- Outages, shifts, flights and levels are facts, so a change to one is saved even if it leaves a flight short. A booking that it makes unsafe stands until someone cancels it, and the flight shows as a shortfall.
+- A booking is of one vehicle or one firefighter, for up to 31 days. It can't be edited. Work that overruns is recorded as an outage.
+- A window is only offered while the vehicle is serviceable or the firefighter is on shift, and isn't already booked.
+- A firefighter's shifts can't overlap. Sickness is recorded by shortening or removing a shift.
+- A flight is refused until its category has a level. A level can't be removed, and a higher category isn't forced to require more than a lower one.
+- A flight is known by its number and time. An import adds flights and updates their categories, all or nothing, and never removes or moves one.
+- No history is kept. A change to a level, a tank or a qualification applies to past times too, and removing a vehicle or a firefighter removes their outages, shifts and bookings. Past times can be reported on and booked like any others.
+- A qualification is 1 to 40 lower-case letters, digits or hyphens. Call signs are unique.
+- Sizes: 20 vehicles, of 1 to 8 seats; 50 qualifications for a firefighter; 10,000 flights in an import; categories 1 to 99; up to 100 vehicles in a level; up to 1,000,000 whole liters; and standby of up to a day on each side, with at least a minute after.

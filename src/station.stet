@@ -7,10 +7,11 @@ import ./period { Period }
 pub data Vehicle {
   water_liters: Liters,
   foam_liters: Liters,
-  seats: List<Text>,  // The qualification that each seat needs.
-  away: List<Period> = [],
+  seats: List<Text>,        // The qualification that each seat needs.
+  away: List<Period> = [],  // Its outages and bookings.
 }
 
+// `away` has their bookings.
 pub data Firefighter { qualifications: List<Text>, shifts: List<Period>, away: List<Period> = [] }
 
 // Both are keyed by id.
