@@ -1,5 +1,9 @@
 import random
-import ./samples { achievable, hour, is_enough, level, on_duty, random_station, station_of, truck }
+import ./inspection { inspect }
+import ./samples {
+  achievable, best_achievable, hour, hours, is_enough, level, on_duty, random_large_station,
+  random_station, station_of, truck, unbeaten,
+}
 
 fn chosen(given: Station, levels: List<Protection>) -> Lineup {
   copy choose(best_lineups(given, hour(0)), levels)
@@ -36,4 +40,21 @@ test "the search finds all that trying every seating does, and no more" (seed: u
     expect found.all(lineup => possible.has(lineup.protection))
     expect possible.all(protection => found.any(lineup => is_enough(lineup.protection, protection)))
   }
+}
+
+test "the model for large fleets agrees with trying every seating" (seed: u32) {
+  var rng = random.new(seed)
+  (given, at) = (random_station(edit rng), hour(rng.below(12)))
+  expect best_achievable(given, at) == unbeaten(achievable(given, at))
+}
+
+test "the search finds just the best lineups of the largest fleet, short of crew" (seed: u32) {
+  set_time_limit(120s)
+  var rng = random.new(seed)
+  given = random_large_station(edit rng, people: 8 + rng.below(60))
+  found = best_lineups(given, hour(0))
+  best = best_achievable(given, hour(0))
+  expect unbeaten(found.map(lineup => lineup.protection)) == best
+  expect found.size == best.size
+  expect found.all(lineup => inspect(given, lineup.crews, hours(0, 1)) == lineup.protection)
 }

@@ -1,5 +1,5 @@
-// Small stations for tests, and a slow model of what they can provide. The model is written from
-// SPEC.md, and calls none of the planner's code.
+// Stations for tests, and slow models of what they can provide. The models are written from
+// SPEC.md, and call none of the planner's code.
 import random
 import ./period { Period }
 import ./station { Firefighter, Flight, Protection, Station, Vehicle }
@@ -64,6 +64,31 @@ pub fn random_flights(edit rng: random.Rng) -> List<Flight> {
   })
 }
 
+// The largest fleet allowed, with too few people for it. Some qualifications are scarce, some
+// vehicles are twins, and in some fleets more water means less foam.
+pub fn random_large_station(edit rng: random.Rng, people: Int) -> Station {
+  skills = List.filled_by(1 + rng.below(4), n => "skill-{n}")
+  (fewest_seats, is_trade_off) = (1 + rng.below(8), rng.below(3) == 0)
+  var vehicles = List<Vehicle>()
+  for n in 0..20 {
+    water = rng.below(40)
+    foam = if is_trade_off { 40 - water } else { rng.below(40) }
+    seats = List.filled_by(
+      fewest_seats + rng.below(9 - fewest_seats),
+      _ => copy skills[rng.below(skills.size)],
+    )
+    is_twin = n > 0 and rng.below(4) == 0
+    vehicles.push(if is_twin { copy vehicles[rng.below(n)] } else { truck(water, foam, seats) })
+  }
+
+  percent_holding = Map.of(skills, skill => (copy skill, 15 + rng.below(70)))
+  firefighters = List.filled_by(
+    people,
+    _ => on_duty(skills.filter(skill => rng.below(100) < percent_holding[skill])),
+  )
+  station_of(vehicles, firefighters)
+}
+
 // ## The model
 
 pub fn falls_in(periods: [Period], at: Moment) -> Bool {
@@ -74,6 +99,15 @@ pub fn is_enough(has: Protection, needs: Protection) -> Bool {
   not (has.vehicles < needs.vehicles
     or has.water_liters < needs.water_liters
     or has.foam_liters < needs.foam_liters)
+}
+
+fn serviceable(given: Station, at: Moment) -> List<Vehicle> {
+  given.vehicles.values().filter(vehicle => not falls_in(vehicle.away, at))
+}
+
+fn present(given: Station, at: Moment) -> List<Firefighter> {
+  given.firefighters.values()
+    .filter(person => falls_in(person.shifts, at) and not falls_in(person.away, at))
 }
 
 // Tries everyone in the first seat, and so on.
@@ -92,9 +126,7 @@ fn can_seat(seats: [Text], people: [Firefighter]) -> Bool {
 
 // What each set of serviceable vehicles provides, if the people on duty can crew all of it.
 pub fn achievable(given: Station, at: Moment) -> List<Protection> {
-  vehicles = given.vehicles.values().filter(vehicle => not falls_in(vehicle.away, at))
-  people = given.firefighters.values()
-    .filter(person => falls_in(person.shifts, at) and not falls_in(person.away, at))
+  (vehicles, people) = (serviceable(given, at), present(given, at))
   var found = List<Protection>()
   for bits in 0..(1 << vehicles.size) {
     var chosen = List<Vehicle>()
@@ -121,4 +153,48 @@ pub fn can_cover_all(given: Station, flights: [Flight], at: Moment) -> Bool {
   achievable(given, at).any(has => {
     flights.all(flight => not falls_in([flight.standby], at) or is_enough(has, flight.required))
   })
+}
+
+// ## A model for large fleets
+
+// Leaves out each protection that another is at least as good as, and sorts the rest.
+pub fn unbeaten(protections: [Protection]) -> List<Protection> {
+  var kept = List<Protection>()
+  for has in protections.sorted_by(has => (-has.vehicles, -has.water_liters, -has.foam_liters)) {
+    if not kept.any(better => is_enough(better, has)) { kept.push(has) }
+  }
+
+  kept
+}
+
+// The unbeaten part of `achievable`, worked out without seating anyone. By Hall's theorem, some
+// vehicles can all be crewed just when each group of qualifications has no more seats on them than
+// there are people who hold any of that group.
+pub fn best_achievable(given: Station, at: Moment) -> List<Protection> {
+  (vehicles, people) = (serviceable(given, at), present(given, at))
+  var groups: List<List<Text>> = [[]]
+  for skill in Set.of(vehicles.flat_map(vehicle => copy vehicle.seats)) {
+    groups += groups.map(group => group + [copy skill])
+  }
+
+  // A key says how many people each group has to spare.
+  holders = groups.map(group => people.count(person => group.any(skill => person.qualifications.has(skill))))
+  var reached = Map<List<Int>, List<Protection>>()
+  reached[holders] = [level(0, 0, 0)]
+  for vehicle in vehicles {
+    seats = groups.map(group => vehicle.seats.count(seat => group.has(seat)))
+    for spare, protections in copy reached {
+      left = List.filled_by(groups.size, group => spare[group] - seats[group])
+      if left.any(count => count < 0) { continue }
+      larger = protections.map(has => level(
+        has.vehicles + 1,
+        has.water_liters + vehicle.water_liters,
+        has.foam_liters + vehicle.foam_liters,
+      ))
+      edit known = reached.get_or_insert(left, [])
+      known = unbeaten(known + larger)
+    }
+  }
+
+  unbeaten(reached.values().flat_map(protections => copy protections))
 }
