@@ -1,12 +1,15 @@
 // These tests run the real server beside an empty database, on a simulated network and clock.
 import json
 import keys { FakeKeys }
+import random
 import tasks
 import server/access_test { Customer }
 import server/db { Schema }
 import server/request_search
 import server/scenarios { Reply, TestClient, anonymous, as_user, kill, start }
 import server/test_db
+import ./audit
+import ./logbook
 
 with scenarios
 
@@ -372,6 +375,32 @@ test "a standby period may have unequal sides" {
   })
 }
 
+test "an outage with no end still counts a year later" {
+  with_server(() => {
+    open_station()
+    _ = add_flight("AB 1", "10:00", 9)
+    outage = `{"starts_at":"2026-03-02T00:00:00Z","reason":"waiting for parts"}`
+    _ = created(chief().post("/vehicles/1/outages", outage))
+    expect short_flights() == ["AB 1"]
+  })
+}
+
+test "a flight is short if a much later one takes its crew, however little is asked about" {
+  with_server(() => {
+    _ = (add_vehicle("Foam", 1, 9, ["driver"]), add_vehicle("Water", 9, 1, ["driver"]))
+    _ = created(post_shift(chief(), add_firefighter("Ann", ["driver"]), "00:00", "23:00"))
+    lingering = level_body(1, 1, 9).replace(`after":15`, `after":240`)
+    early = level_body(1, 9, 1).replace(`before":15`, `before":240`)
+    expect chief().put("/levels/1", lingering).status() == 200
+    expect chief().put("/levels/2", early).status() == 200
+    _ = (add_flight("Needs foam", "06:00", 1), add_flight("Needs water", "13:30", 2))
+
+    reply = chief().get("/coverage?{span("05:45", "05:46")}")
+    expect reply.int_at("items.size") == 1
+    expect periods_in(reply, "items.0.shortfalls") == ["09:30-10:00"]
+  })
+}
+
 test "a flight at the last minute of the calendar is reported like any other" {
   with_server(() => {
     open_station()
@@ -495,6 +524,19 @@ test "a booking outlasts a restart, and a later breakdown shows as a shortfall" 
     expect chief().get("/bookings?from={at("10:00")}").int_at("items.0.id") == id
     expect chief().delete("/bookings/{id}").status() == 204
     expect short_flights().is_empty()
+  })
+}
+
+// ## Drawn airports
+
+test "a drawn airport's reports agree with the model" (seed: u32) {
+  set_time_limit(120s)
+  with_server(() => {
+    var rng = random.new(seed)
+    entered = logbook.enter_random_airport(chief(), edit rng)
+    for _ in 0..6 {
+      audit.check_reports(chief(), entered, entered.random_question(edit rng))
+    }
   })
 }
 

@@ -2,7 +2,7 @@
 // SPEC.md, and call none of the planner's code.
 import random
 import ./period { Period }
-import ./station { Firefighter, Flight, Protection, Station, Vehicle }
+import ./station { Firefighter, Flight, Protection, Resource, Station, Vehicle }
 
 pub fn hour(n: Int) -> Moment { Moment.from_seconds(n * 3600) }
 
@@ -155,6 +155,39 @@ pub fn can_cover_all(given: Station, flights: [Flight], at: Moment) -> Bool {
   })
 }
 
+// What the assigned crews provide, by the rule in NOTES.md.
+pub fn provided(given: Station, flights: [Flight], at: Moment) -> Protection {
+  waiting = flights.filter(flight => falls_in([flight.standby], at))
+  levels = Set.of(waiting.map(flight => flight.required))
+  possible = achievable(given, at)
+  possible.max_by(has => {
+    (levels.count(needs => is_enough(has, needs)), has.vehicles, has.water_liters, has.foam_liters)
+  }) else panic("it's always possible to crew nothing")
+}
+
+pub fn sent_away(given: Station, spared: Resource, period: Period) -> Station {
+  var changed = copy given
+  match spared {
+    :vehicle(id) => changed.vehicles[id].away.push(period)
+    :firefighter(id) => changed.firefighters[id].away.push(period)
+  }
+
+  changed
+}
+
+pub fn is_present(given: Station, spared: Resource, at: Moment) -> Bool {
+  match spared {
+    :vehicle(id) => not falls_in(given.vehicles[id].away, at)
+    :firefighter(id) =>
+      falls_in(given.firefighters[id].shifts, at) and not falls_in(given.firefighters[id].away, at)
+  }
+}
+
+pub fn resources_of(given: Station) -> List<Resource> {
+  given.vehicles.keys().map(id => Resource.vehicle(id))
+    + given.firefighters.keys().map(id => Resource.firefighter(id))
+}
+
 // ## A model for large fleets
 
 // Leaves out each protection that another is at least as good as, and sorts the rest.
@@ -178,7 +211,9 @@ pub fn best_achievable(given: Station, at: Moment) -> List<Protection> {
   }
 
   // A key says how many people each group has to spare.
-  holders = groups.map(group => people.count(person => group.any(skill => person.qualifications.has(skill))))
+  holders = groups.map(
+    group => people.count(person => group.any(skill => person.qualifications.has(skill)))
+  )
   var reached = Map<List<Int>, List<Protection>>()
   reached[holders] = [level(0, 0, 0)]
   for vehicle in vehicles {
@@ -186,11 +221,13 @@ pub fn best_achievable(given: Station, at: Moment) -> List<Protection> {
     for spare, protections in copy reached {
       left = List.filled_by(groups.size, group => spare[group] - seats[group])
       if left.any(count => count < 0) { continue }
-      larger = protections.map(has => level(
-        has.vehicles + 1,
-        has.water_liters + vehicle.water_liters,
-        has.foam_liters + vehicle.foam_liters,
-      ))
+      larger = protections.map(
+        has => level(
+          has.vehicles + 1,
+          has.water_liters + vehicle.water_liters,
+          has.foam_liters + vehicle.foam_liters,
+        )
+      )
       edit known = reached.get_or_insert(left, [])
       known = unbeaten(known + larger)
     }

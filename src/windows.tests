@@ -1,7 +1,7 @@
 import random
 import ./samples {
-  can_cover_all, falls_in, hour, hours, level, on_duty, random_flights, random_period,
-  random_station, station_of, truck,
+  can_cover_all, falls_in, hour, hours, is_present, level, on_duty, random_flights, random_period,
+  random_station, resources_of, sent_away, station_of, truck,
 }
 import ./station { Firefighter, Vehicle }
 
@@ -31,29 +31,6 @@ test "no window touches a flight that's short at some other time" {
   }
 
   expect find(idle, flights, :firefighter(3), hours(0, 7)) == [hours(0, 5)]
-}
-
-fn sent_away(given: Station, spared: Resource, period: Period) -> Station {
-  var changed = copy given
-  match spared {
-    :vehicle(id) => changed.vehicles[id].away.push(period)
-    :firefighter(id) => changed.firefighters[id].away.push(period)
-  }
-
-  changed
-}
-
-fn is_present(given: Station, spared: Resource, at: Moment) -> Bool {
-  match spared {
-    :vehicle(id) => not falls_in(given.vehicles[id].away, at)
-    :firefighter(id) =>
-      falls_in(given.firefighters[id].shifts, at) and not falls_in(given.firefighters[id].away, at)
-  }
-}
-
-fn resources_of(given: Station) -> List<Resource> {
-  given.vehicles.keys().map(id => Resource.vehicle(id))
-    + given.firefighters.keys().map(id => Resource.firefighter(id))
 }
 
 test "taking a whole window leaves no flight that it touches short" (seed: u32) {

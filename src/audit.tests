@@ -1,0 +1,98 @@
+// Compares the server's replies with the model's answers for a logbook.
+import format { Flat }
+import json { Json }
+import server/scenarios { TestClient }
+import ./inspection { inspect }
+import ./logbook { Logbook, path_of }
+import ./period { Period }
+import ./samples { falls_in, is_enough, level, provided, resources_of }
+import ./station { Crew, Protection }
+
+data Assignment is Json { period: Flat<Period>, crews: List<Crew>, protection: Protection }
+data Shortfall is Json { period: Flat<Period>, provided: Protection, missing: Protection }
+data Listing is Json { id: Int, scheduled_at: Moment, category: Int }
+
+data FlightReport is Json {
+  flight: Listing,
+  standby: Period,
+  required: Protection,
+  lowest: Protection,
+  is_covered: Bool,
+  shortfalls: List<Shortfall>,
+}
+
+// Returns the reply's items, as JSON.
+fn ask(client: TestClient, path: Str, asked: Period) -> Text {
+  client.get("{path}?from={asked.starts_at}&until={asked.ends_at}").json_at("items")
+}
+
+pub fn check_reports(client: TestClient, entered: Logbook, asked: Period) {
+  check_assignments(client, entered, asked)
+  check_coverage(client, entered, asked)
+  for spared in resources_of(entered.station) {
+    expect json.decode<List<Period>>(ask(client, "{path_of(spared)}/windows", asked))
+      == entered.windows(spared, asked).filter(window => window.ends_at - window.starts_at >= 1m)
+  }
+}
+
+fn check_assignments(client: TestClient, entered: Logbook, asked: Period) {
+  var reached = asked.starts_at
+  for spell in json.decode<List<Assignment>>(ask(client, "/assignments", asked)) {
+    period = spell.period.value
+    expect period.starts_at == reached
+    reached = period.ends_at
+
+    // The server made this proved check too, but only on the rows that it read.
+    expect inspect(entered.station, spell.crews, period) == spell.protection
+    for piece in entered.pieces(period) {
+      expect spell.protection == provided(entered.station, entered.flights(), piece.starts_at)
+    }
+  }
+
+  expect reached == asked.ends_at
+}
+
+fn check_coverage(client: TestClient, entered: Logbook, asked: Period) {
+  reports = json.decode<List<FlightReport>>(ask(client, "/coverage", asked))
+  on_standby = entered.movements.keys().filter(id => {
+    standby = entered.flight(id).standby
+    max(standby.starts_at, asked.starts_at) < min(standby.ends_at, asked.ends_at)
+  })
+
+  expect reports.map(report => report.flight.id)
+    == on_standby.sorted_by(id => (entered.movements[id].scheduled_at, id))
+  for report in reports { check_flight(report, entered) }
+  expect json.decode<List<FlightReport>>(ask(client, "/shortfalls", asked))
+    == reports.filter(report => not report.is_covered)
+}
+
+fn check_flight(report: FlightReport, entered: Logbook) {
+  flight = entered.flight(report.flight.id)
+  needs = flight.required
+  expect (report.standby, report.required) == (flight.standby, needs)
+  expect report.is_covered == entered.is_covered(flight)
+
+  var lowest = provided(entered.station, entered.flights(), flight.standby.starts_at)
+  var expected = List<Shortfall>()
+  for piece in entered.pieces(flight.standby) {
+    has = provided(entered.station, entered.flights(), piece.starts_at)
+    lowest = by_measure(lowest, has, (one, other) => min(one, other))
+    if is_enough(has, needs) { continue }
+    missing = by_measure(needs, has, (needed, got) => max(needed - got, 0))
+    expected.push(Shortfall { period: Flat(piece), provided: has, missing })
+  }
+
+  expect report.lowest == lowest
+  expect expected == report.shortfalls.flat_map(shortfall => {
+    entered.pieces(shortfall.period.value)
+      .map(piece => Shortfall { ..shortfall, period: Flat(piece) })
+  })
+}
+
+fn by_measure(one: Protection, other: Protection, combine: fn(Int, Int) -> Int) -> Protection {
+  level(
+    combine(one.vehicles, other.vehicles),
+    combine(one.water_liters, other.water_liters),
+    combine(one.foam_liters, other.foam_liters),
+  )
+}

@@ -1,0 +1,198 @@
+// Draws an airport and enters it through the routes. The logbook keeps all that was entered, so the
+// model's answers don't depend on which rows the server thinks that it needs.
+import json
+import random
+import server/scenarios { Reply, TestClient }
+import ./period { Period }
+import ./samples {
+  can_cover_all, falls_in, is_enough, is_present, level, provided, sent_away, truck,
+}
+import ./station { Firefighter, Flight, Protection, Resource, Station }
+
+data Level { required: Protection, minutes_before: Int, minutes_after: Int }
+pub data Movement { scheduled_at: Moment, category: Int }
+
+// `levels` is keyed by category, and `movements` by the flight's id.
+pub type Logbook {
+  pub station: Station = samples.station_of([], []),
+  levels: Map<Int, Level> = Map(),
+  pub readonly movements: Map<Int, Movement> = Map(),
+}
+
+// ## The model's answers
+
+pub fn Logbook.flight(self, id: Int) -> Flight {
+  Movement { scheduled_at, category } = @movements[id]
+  Level { required, minutes_before, minutes_after } = @levels[category]
+  standby = Period {
+    starts_at: scheduled_at - 60s * minutes_before,
+    ends_at: scheduled_at + 60s * minutes_after,
+  }
+
+  Flight { standby, required }
+}
+
+pub fn Logbook.flights(self) -> List<Flight> { @movements.map((id, _) => @flight(id)) }
+
+// Every moment at which something starts or ends, in order.
+fn Logbook.events(self) -> List<Moment> {
+  periods = @flights().map(flight => flight.standby)
+    + @station.vehicles.values().flat_map(vehicle => copy vehicle.away)
+    + @station.firefighters.values().flat_map(person => person.shifts + person.away)
+  Set.of(periods.map(each => each.starts_at) + periods.map(each => each.ends_at)).keys().sorted()
+}
+
+// Cuts `whole` into periods during which nothing changes.
+pub fn Logbook.pieces(self, whole: Period) -> List<Period> {
+  cuts = [whole.starts_at]
+    + @events().filter(at => whole.starts_at < at < whole.ends_at)
+    + [whole.ends_at]
+  List.filled_by(cuts.size - 1, n => Period { starts_at: cuts[n], ends_at: cuts[n + 1] })
+}
+
+pub fn Logbook.is_covered(self, flight: Flight) -> Bool {
+  flights = @flights()
+  @pieces(flight.standby)
+    .all(piece => is_enough(provided(@station, flights, piece.starts_at), flight.required))
+}
+
+pub fn Logbook.windows(self, spared: Resource, asked: Period) -> List<Period> {
+  flights = @flights()
+  short = flights.filter(flight => not @is_covered(flight)).map(flight => flight.standby)
+  rest = sent_away(@station, spared, asked)
+  var found = List<Period>()
+  for piece in @pieces(asked) {
+    at = piece.starts_at
+    if not is_present(@station, spared, at) or falls_in(short, at) { continue }
+    if not can_cover_all(rest, flights, at) { continue }
+    if edit found.last() is some(last) and last.ends_at == at {
+      last = Period { starts_at: last.starts_at, ends_at: piece.ends_at }
+    } else {
+      found.push(piece)
+    }
+  }
+
+  found
+}
+
+// ## Drawing times
+
+// Most are on the hour, so that they often tie, and the rest just miss it.
+fn random_moment(edit rng: random.Rng) -> Moment {
+  samples.hour(500_000 + rng.below(72)) + random_nudge(edit rng)
+}
+
+fn random_nudge(edit rng: random.Rng) -> Duration {
+  [0s, 0s, 0s, 0s, 1us, -1us, 1m, -1m][rng.below(8)]
+}
+
+fn random_length(edit rng: random.Rng) -> Duration { [1us, 1m, 1h, 2h, 5h, 30h][rng.below(6)] }
+
+fn random_period(edit rng: random.Rng) -> Period {
+  starts_at = random_moment(edit rng)
+  Period { starts_at, ends_at: starts_at + random_length(edit rng) }
+}
+
+// A period that begins or ends at about the edge of a standby period, so that much of what bears on
+// it lies far outside it.
+pub fn Logbook.random_question(self, edit rng: random.Rng) -> Period {
+  standby = rng.choice(@flights().map(flight => flight.standby)) else return random_period(edit rng)
+  (length, overlap) = (random_length(edit rng), [0s, 1us, 1m, 1m, 1h][rng.below(5)])
+  starts_at = if rng.below(2) == 0 {
+    standby.ends_at - overlap
+  } else {
+    standby.starts_at + overlap - length
+  }
+
+  Period { starts_at, ends_at: starts_at + length }
+}
+
+// ## Entering records
+
+const skills: List<Text> = ["driver", "turret"]
+
+fn created(reply: Reply) -> Int {
+  expect reply.status() == 201
+  reply.int_at("id")
+}
+
+pub fn path_of(resource: Resource) -> Text {
+  match resource {
+    :vehicle(id) => "/vehicles/{id}"
+    :firefighter(id) => "/firefighters/{id}"
+  }
+}
+
+pub fn enter_random_airport(chief: TestClient, edit rng: random.Rng) -> Logbook {
+  var entered = Logbook {}
+  for category in 1..=3 { entered.set_level(chief, category, edit rng) }
+  for _ in 0..2 + rng.below(3) { entered.add_vehicle(chief, edit rng) }
+  for _ in 0..3 + rng.below(3) { entered.add_firefighter(chief, edit rng) }
+  for _ in 0..8 { entered.add_flight(chief, edit rng) }
+  entered
+}
+
+// A standby period is anything from a minute to two days long, and may be all on one side.
+fn Logbook.set_level(edit self, chief: TestClient, category: Int, edit rng: random.Rng) {
+  required = level(rng.below(3), rng.below(8), rng.below(8))
+  (minutes_before, minutes_after) =
+    ([0, 15, 180, 1440][rng.below(4)], [1, 60, 420, 1440][rng.below(4)])
+  body = json.object()
+    .put("vehicles", required.vehicles)
+    .put("water_liters", required.water_liters)
+    .put("foam_liters", required.foam_liters)
+    .put("standby_minutes_before", minutes_before)
+    .put("standby_minutes_after", minutes_after)
+  expect chief.put("/levels/{category}", body.finish()).status() == 200
+  @levels[category] = Level { required, minutes_before, minutes_after }
+}
+
+fn Logbook.add_vehicle(edit self, chief: TestClient, edit rng: random.Rng) {
+  seats = List.filled_by(1 + rng.below(2), _ => copy skills[rng.below(2)])
+  var vehicle = truck(rng.below(9), rng.below(9), seats)
+  body = json.object()
+    .put("call_sign", "Crash {@station.vehicles.size}")
+    .put("water_liters", vehicle.water_liters)
+    .put("foam_liters", vehicle.foam_liters)
+    .put("seats", seats)
+  id = created(chief.post("/vehicles", body.finish()))
+  for _ in 0..rng.below(3) {
+    var outage = random_period(edit rng)
+    var details = json.object().put("starts_at", outage.starts_at).put("reason", "pump seal")
+    if rng.below(5) == 0 {
+      outage = Period { starts_at: outage.starts_at, ends_at: outage.starts_at + 24h * 1000 }
+    } else {
+      details = details.put("ends_at", outage.ends_at)
+    }
+
+    _ = created(chief.post("/vehicles/{id}/outages", details.finish()))
+    vehicle.away.push(outage)
+  }
+
+  @station.vehicles[id] = vehicle
+}
+
+// They're mostly on duty, with short breaks or none between their shifts.
+fn Logbook.add_firefighter(edit self, chief: TestClient, edit rng: random.Rng) {
+  var person = Firefighter { qualifications: skills.filter(_ => rng.below(4) > 0), shifts: [] }
+  body = json.object().put("name", "Ann").put("qualifications", person.qualifications)
+  id = created(chief.post("/firefighters", body.finish()))
+  var starts_at = random_moment(edit rng) - 72h
+  for _ in 0..3 {
+    shift = Period { starts_at, ends_at: starts_at + 1h * (30 + rng.below(40)) }
+    _ = created(chief.post("/firefighters/{id}/shifts", json.encode(shift)))
+    person.shifts.push(shift)
+    starts_at = shift.ends_at + [0s, 1us, 1h, 6h][rng.below(4)]
+  }
+
+  @station.firefighters[id] = person
+}
+
+fn Logbook.add_flight(edit self, chief: TestClient, edit rng: random.Rng) {
+  movement = Movement { scheduled_at: random_moment(edit rng), category: 1 + rng.below(3) }
+  body = json.object()
+    .put("number", "AB {@movements.size}")
+    .put("scheduled_at", movement.scheduled_at)
+    .put("category", movement.category)
+  @movements[created(chief.post("/flights", body.finish()))] = movement
+}
