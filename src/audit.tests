@@ -3,7 +3,7 @@ import format { Flat }
 import json { Json }
 import server/scenarios { TestClient }
 import ./inspection { inspect }
-import ./logbook { Logbook, path_of }
+import ./logbook { Booking, Logbook, path_of }
 import ./period { Period }
 import ./samples { falls_in, is_enough, level, provided, resources_of }
 import ./station { Crew, Protection }
@@ -24,6 +24,25 @@ data FlightReport is Json {
 // Returns the reply's items, as JSON.
 fn ask(client: TestClient, path: Str, asked: Period) -> Text {
   client.get("{path}?from={asked.starts_at}&until={asked.ends_at}").json_at("items")
+}
+
+// Each flight that's short, with the least that it's given.
+pub fn short_flights(client: TestClient) -> List<(Int, Protection)> {
+  json.decode<List<FlightReport>>(ask(client, "/shortfalls", logbook.whole_schedule))
+    .map(report => (report.flight.id, report.lowest))
+}
+
+// Whether the model gives the same answers to these bookings, when they come one at a time in some
+// order.
+pub fn fit_some_order(entered: Logbook, answers: [(Booking, Int)]) -> Bool {
+  for index, (booking, status) in answers {
+    var after = copy entered, others = copy answers
+    _ = others.remove(index)
+    expected = if after.book(booking) { 201 } else { 409 }
+    if status == expected and fit_some_order(after, others) { return true }
+  }
+
+  answers.is_empty()
 }
 
 pub fn check_reports(client: TestClient, entered: Logbook, asked: Period) {

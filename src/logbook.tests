@@ -5,7 +5,7 @@ import random
 import server/scenarios { Reply, TestClient }
 import ./period { Period }
 import ./samples {
-  can_cover_all, falls_in, is_enough, is_present, level, provided, sent_away, truck,
+  can_cover_all, falls_in, is_enough, is_present, level, provided, resources_of, sent_away, truck,
 }
 import ./station { Firefighter, Flight, Protection, Resource, Station }
 
@@ -14,7 +14,7 @@ pub data Movement { scheduled_at: Moment, category: Int }
 
 // `levels` is keyed by category, and `movements` by the flight's id.
 pub type Logbook {
-  pub station: Station = samples.station_of([], []),
+  pub readonly station: Station = samples.station_of([], []),
   levels: Map<Int, Level> = Map(),
   pub readonly movements: Map<Int, Movement> = Map(),
 }
@@ -77,9 +77,14 @@ pub fn Logbook.windows(self, spared: Resource, asked: Period) -> List<Period> {
 
 // ## Drawing times
 
+const first_hour = 500_000  // This is in January 2027.
+
+// Every standby period is inside this.
+pub const whole_schedule: Period = samples.hours(first_hour - 25, first_hour + 97)
+
 // Most are on the hour, so that they often tie, and the rest just miss it.
 fn random_moment(edit rng: random.Rng) -> Moment {
-  samples.hour(500_000 + rng.below(72)) + random_nudge(edit rng)
+  samples.hour(first_hour + rng.below(72)) + random_nudge(edit rng)
 }
 
 fn random_nudge(edit rng: random.Rng) -> Duration {
@@ -125,11 +130,15 @@ pub fn path_of(resource: Resource) -> Text {
 
 pub fn enter_random_airport(chief: TestClient, edit rng: random.Rng) -> Logbook {
   var entered = Logbook {}
-  for category in 1..=3 { entered.set_level(chief, category, edit rng) }
+  entered.set_levels(chief, edit rng)
   for _ in 0..2 + rng.below(3) { entered.add_vehicle(chief, edit rng) }
   for _ in 0..3 + rng.below(3) { entered.add_firefighter(chief, edit rng) }
   for _ in 0..8 { entered.add_flight(chief, edit rng) }
   entered
+}
+
+pub fn Logbook.set_levels(edit self, chief: TestClient, edit rng: random.Rng) {
+  for category in 1..=3 { @set_level(chief, category, edit rng) }
 }
 
 // A standby period is anything from a minute to two days long, and may be all on one side.
@@ -195,4 +204,37 @@ fn Logbook.add_flight(edit self, chief: TestClient, edit rng: random.Rng) {
     .put("scheduled_at", movement.scheduled_at)
     .put("category", movement.category)
   @movements[created(chief.post("/flights", body.finish()))] = movement
+}
+
+// ## Bookings
+
+pub data Booking { spared: Resource, period: Period }
+
+pub fn Booking.send(self, client: TestClient) -> Reply {
+  body = json.object()
+    .put("starts_at", @period.starts_at)
+    .put("ends_at", @period.ends_at)
+    .put("reason", "planned")
+  client.post("{path_of(@spared)}/bookings", body.finish())
+}
+
+// It's mostly a whole window in `wanted`, or one that runs a microsecond over.
+pub fn Logbook.random_booking(self, wanted: Period, edit rng: random.Rng) -> Booking {
+  spared = rng.choice(resources_of(@station)) else panic("a drawn airport has vehicles")
+  window = rng.choice(@windows(spared, wanted)) else wanted
+  period = match rng.below(6) {
+    0 => wanted
+    1 => Period { ..window, starts_at: window.starts_at - 1us }
+    2 => Period { ..window, ends_at: window.ends_at + 1us }
+    else => window
+  }
+
+  Booking { spared, period }
+}
+
+// Returns false, and records nothing, unless the booking is inside a window.
+pub fn Logbook.book(edit self, booking: Booking) -> Bool {
+  if @windows(booking.spared, booking.period) != [booking.period] { return false }
+  @station = sent_away(@station, booking.spared, booking.period)
+  true
 }

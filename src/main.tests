@@ -502,6 +502,31 @@ test "of three bookings at once that are each safe alone, only one is taken" {
   })
 }
 
+test "a truck and a firefighter who can each be spared aren't both booked at once" {
+  with_server(() => {
+    // Either truck will do, but each has its own driver.
+    set_level(5, 1, 6000, 400)
+    for make in ["panther", "striker"] {
+      _ = add_vehicle(make, 6000, 400, [make])
+      _ = created(post_shift(chief(), add_firefighter("{make} driver", [make]), "06:00", "18:00"))
+    }
+
+    _ = add_flight("AB 1", "10:00", 5)
+    callers = [
+      (hire("mo", :mechanic), "/vehicles/1"),
+      (hire("olga", :watch_officer), "/firefighters/2"),
+    ]
+    for (_, path) in callers { expect windows_of(path).size == 1 }
+    statuses = simulate(only: [], () => {
+      tasks.map(callers, ((client, path)) => book(client, path, "09:00", "11:00").status())
+    })
+
+    expect statuses.sorted() == [201, 409]
+    expect chief().get("/bookings").int_at("items.size") == 1
+    expect short_flights().is_empty()
+  })
+}
+
 test "a retry doesn't book twice, even if a reply is lost" {
   with_server(() => {
     open_station()
@@ -537,6 +562,41 @@ test "a drawn airport's reports agree with the model" (seed: u32) {
     for _ in 0..6 {
       audit.check_reports(chief(), entered, entered.random_question(edit rng))
     }
+  })
+}
+
+test "drawn bookings are taken just when the model allows, and leave no flight short" (seed: u32) {
+  set_time_limit(120s)
+  with_server(() => {
+    var rng = random.new(seed)
+    var entered = logbook.enter_random_airport(chief(), edit rng)
+    short_before = audit.short_flights(chief())
+    for _ in 0..10 {
+      booking = entered.random_booking(entered.random_question(edit rng), edit rng)
+      expected = if entered.book(booking) { 201 } else { 409 }
+      expect booking.send(chief()).status() == expected
+    }
+
+    expect audit.short_flights(chief()) == short_before
+
+    // New levels can make a booking unsafe, which the reports then have to show.
+    entered.set_levels(chief(), edit rng)
+    for _ in 0..3 {
+      audit.check_reports(chief(), entered, entered.random_question(edit rng))
+    }
+  })
+}
+
+test "drawn bookings that arrive at once are answered as if they came one at a time" (seed: u32) {
+  set_time_limit(120s)
+  with_server(() => {
+    var rng = random.new(seed)
+    entered = logbook.enter_random_airport(chief(), edit rng)
+    short_before = audit.short_flights(chief())
+    wanted = List.filled_by(4, _ => entered.random_booking(logbook.whole_schedule, edit rng))
+    answers = tasks.map(wanted, booking => (booking, booking.send(chief()).status()))
+    expect audit.fit_some_order(entered, answers)
+    expect audit.short_flights(chief()) == short_before
   })
 }
 
