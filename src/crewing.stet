@@ -3,14 +3,14 @@
 // Filling the largest vehicle first isn't enough: two small ones may carry more, and the only
 // driver may be sitting at a turret. So this searches the sets of vehicles, and for each one
 // matches firefighters to seats.
-import ./station { Crew, Protection, Station, Vehicle }
+import ./station { Crew, Protection, ReadyFirefighter, ReadyVehicle }
 
 pub data Lineup { crews: List<Crew>, protection: Protection }
 
 // Returns lineups that between them meet every level that any lineup could. None is as good as
 // another in vehicles, water and foam all at once, and there's always at least one.
-pub fn best_lineups(station: Station, at: Moment) -> List<Lineup> {
-  search = Search.new(station, at)
+pub fn best_lineups(vehicles: [ReadyVehicle], firefighters: [ReadyFirefighter]) -> List<Lineup> {
+  search = Search.new(vehicles, firefighters)
   var best = List<Lineup>()
   nobody = Seating { posts: List.filled(search.firefighter_ids.size, none) }
   search.extend(nobody, List.filled_by(search.trucks.size, truck => truck), edit best)
@@ -30,33 +30,31 @@ pub fn choose(lineups: [Lineup], levels: [Protection]) -> read Lineup {
 type Search { trucks: List<Truck>, firefighter_ids: List<Int>, most_trucks: Int }
 
 // `qualified` has the firefighters who could take each seat.
-type Truck { id: Int, vehicle: Vehicle, qualified: List<List<Size>> }
+type Truck { vehicle: ReadyVehicle, qualified: List<List<Size>> }
 type Post { truck: Size, seat: Size }
 
 // Some trucks with every seat filled. `posts` says where each firefighter sits.
 type Seating { posts: List<Post?>, trucks: List<Size> = [], protection: Protection = Protection {} }
 
-fn Search.new(station: Station, at: Moment) -> Search {
-  firefighter_ids = station.firefighters.filter_map((id, firefighter) => {
-    if firefighter.is_available(at) { some(id) } else { none }
-  })
-
+fn Search.new(vehicles: [ReadyVehicle], firefighters: [ReadyFirefighter]) -> Search {
+  firefighter_ids = firefighters.map(firefighter => firefighter.id)
   var holders = Map<Text, List<Size>>()
-  for position, id in firefighter_ids {
-    for qualification in station.firefighters[id].qualifications {
+  for position, firefighter in firefighters {
+    for qualification in firefighter.qualifications {
       holders.get_or_insert(qualification, []).push_unique(position)
     }
   }
 
   var trucks = List<Truck>()
-  for id, vehicle in station.vehicles {
-    if not vehicle.is_available(at) { continue }
+  for vehicle in vehicles {
     qualified = vehicle.seats.map(seat => copy holders.get_or_insert(seat, []))
-    trucks.push(Truck { id, vehicle, qualified })
+    trucks.push(Truck { vehicle, qualified })
   }
 
   // Large trucks come first, since a good lineup that's found early rules out more of the rest.
-  trucks.sort_by(truck => (-truck.vehicle.water_liters, -truck.vehicle.foam_liters, truck.id))
+  trucks.sort_by(
+    truck => (-truck.vehicle.water_liters, -truck.vehicle.foam_liters, truck.vehicle.id)
+  )
 
   var most_trucks =
     how_many_fit(trucks.map(truck => truck.vehicle.seats.size), firefighter_ids.size)
@@ -128,10 +126,11 @@ fn Search.with_truck(self, seating: Seating, truck: Size) -> Seating? {
     if not @fill(Post { truck, seat }, edit posts, edit asked) { return none }
   }
 
+  vehicle = @trucks[truck].vehicle
   Seating {
     posts,
     trucks: seating.trucks + [truck],
-    protection: seating.protection.plus(@trucks[truck].vehicle),
+    protection: seating.protection.plus_vehicle(vehicle.water_liters, vehicle.foam_liters),
   }
 }
 
@@ -165,7 +164,7 @@ fn Search.lineup(self, seating: Seating) -> Lineup {
       @firefighter_ids[person]
     })
 
-    Crew { vehicle_id: @trucks[truck].id, firefighter_ids }
+    Crew { vehicle_id: @trucks[truck].vehicle.id, firefighter_ids }
   })
 
   Lineup { crews: crews.sorted_by(crew => crew.vehicle_id), protection: seating.protection }

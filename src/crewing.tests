@@ -4,9 +4,14 @@ import ./samples {
   achievable, best_achievable, hour, hours, is_enough, level, on_duty, random_large_station,
   random_station, station_of, truck, unbeaten,
 }
+import ./station { Station }
+
+fn lineups_of(given: Station, at: Moment) -> List<Lineup> {
+  best_lineups(given.ready_vehicles(at), given.ready_firefighters(at))
+}
 
 fn chosen(given: Station, levels: List<Protection>) -> Lineup {
-  copy choose(best_lineups(given, hour(0)), levels)
+  copy choose(lineups_of(given, hour(0)), levels)
 }
 
 test "the only driver is moved from the turret to the wheel" {
@@ -36,7 +41,7 @@ test "the search finds all that trying every seating does, and no more" (seed: u
   var rng = random.new(seed)
   for _ in 0..10 {
     (given, at) = (random_station(edit rng), hour(rng.below(12)))
-    (found, possible) = (best_lineups(given, at), achievable(given, at))
+    (found, possible) = (lineups_of(given, at), achievable(given, at))
     expect found.all(lineup => possible.has(lineup.protection))
     expect possible.all(protection => found.any(lineup => is_enough(lineup.protection, protection)))
   }
@@ -52,7 +57,7 @@ test "the search finds just the best lineups of the largest fleet, short of crew
   set_time_limit(120s)
   var rng = random.new(seed)
   given = random_large_station(edit rng, people: 8 + rng.below(60))
-  found = best_lineups(given, hour(0))
+  found = lineups_of(given, hour(0))
   best = best_achievable(given, hour(0))
   expect unbeaten(found.map(lineup => lineup.protection)) == best
   expect found.size == best.size

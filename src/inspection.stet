@@ -16,7 +16,8 @@ pub fn inspect(station: Station, crews: [Crew], period: Period) -> Protection? {
 
   var protection = Protection {}
   for crew in crews {
-    protection = protection.plus(try station.vehicles.get(crew.vehicle_id))
+    vehicle = try station.vehicles.get(crew.vehicle_id)
+    protection = protection.plus_vehicle(vehicle.water_liters, vehicle.foam_liters)
   }
 
   protection

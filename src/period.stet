@@ -29,6 +29,17 @@ pub fn Period.widened(self, margin: Duration) -> Period {
   Period { starts_at: @starts_at - margin, ends_at: @ends_at + margin }
 }
 
+pub fn edges_of(periods: [Period]) -> List<Moment> {
+  periods.map(period => period.starts_at) + periods.map(period => period.ends_at)
+}
+
+// Cuts this period at each of `cuts` that's inside it, and returns the end of each piece, in order.
+pub fn Period.ends_when_cut(self, cuts: [Moment]) -> List<Moment> {
+  var ends = cuts.filter(cut => @starts_at < cut < @ends_at).sorted()
+  ends.dedup()
+  ends + [@ends_at]
+}
+
 // Returns the parts of this period that are in none of `taken`, which may overlap and be in any
 // order. Each part is as long as it can be.
 pub fn Period.without(self, taken: [Period]) -> List<Period> {

@@ -2,7 +2,7 @@
 // them.
 import json { Json }
 import ./inputs { Liters }
-import ./period { Period }
+import ./period { Period, edges_of }
 
 pub data Vehicle {
   water_liters: Liters,
@@ -16,6 +16,11 @@ pub data Firefighter { qualifications: List<Text>, shifts: List<Period>, away: L
 
 // Both are keyed by id.
 pub data Station { vehicles: Map<Int, Vehicle>, firefighters: Map<Int, Firefighter> }
+
+// What the choice of crews may depend on, of a vehicle that's serviceable or a firefighter who is
+// on duty. Neither has any times, so a booking can't affect the crews outside its own period.
+pub data ReadyVehicle { id: Int, water_liters: Liters, foam_liters: Liters, seats: List<Text> }
+pub data ReadyFirefighter { id: Int, qualifications: List<Text> }
 
 // One vehicle or one firefighter, by id.
 pub type Resource = vehicle(Int) | firefighter(Int)
@@ -43,18 +48,33 @@ pub fn Protection.missing_from(self, required: Protection) -> Protection {
   }
 }
 
-pub fn Protection.plus(self, vehicle: Vehicle) -> Protection {
+pub fn Protection.plus_vehicle(self, water: Liters, foam: Liters) -> Protection {
   Protection {
     vehicles: @vehicles + 1,
-    water_liters: @water_liters + vehicle.water_liters,
-    foam_liters: @foam_liters + vehicle.foam_liters,
+    water_liters: @water_liters + water,
+    foam_liters: @foam_liters + foam,
   }
 }
 
-pub fn Vehicle.is_available(self, at: Moment) -> Bool { not @away.any(period => period.has(at)) }
+fn Vehicle.is_available(self, at: Moment) -> Bool { not @away.any(period => period.has(at)) }
 
-pub fn Firefighter.is_available(self, at: Moment) -> Bool {
+fn Firefighter.is_available(self, at: Moment) -> Bool {
   @shifts.any(shift => shift.has(at)) and not @away.any(period => period.has(at))
+}
+
+pub fn Station.ready_vehicles(self, at: Moment) -> List<ReadyVehicle> {
+  @vehicles.filter_map((id, vehicle) => {
+    if not vehicle.is_available(at) { return none }
+    Vehicle { water_liters, foam_liters, seats, .. } = vehicle
+    some(ReadyVehicle { id, water_liters, foam_liters, seats })
+  })
+}
+
+pub fn Station.ready_firefighters(self, at: Moment) -> List<ReadyFirefighter> {
+  @firefighters.filter_map((id, firefighter) => {
+    if not firefighter.is_available(at) { return none }
+    some(ReadyFirefighter { id, qualifications: firefighter.qualifications })
+  })
 }
 
 // Returns every moment at which a vehicle or a firefighter may come or go, in no order.
@@ -62,7 +82,7 @@ pub fn Station.changes(self) -> List<Moment> {
   var periods = List<Period>()
   for _, vehicle in @vehicles { periods.extend(vehicle.away) }
   for _, firefighter in @firefighters { periods.extend(firefighter.shifts + firefighter.away) }
-  periods.map(period => period.starts_at) + periods.map(period => period.ends_at)
+  edges_of(periods)
 }
 
 pub fn Station.has(self, resource: Resource) -> Bool {

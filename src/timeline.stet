@@ -1,8 +1,9 @@
 // Assigns crews to vehicles over a period. The crews at each moment depend only on who and what is
 // there and which flights are on standby, so they don't change with the period that's asked about.
 import ./crewing { Lineup }
+import ./demand { Demand }
 import ./inspection { inspect }
-import ./period { Period }
+import ./period { Period, edges_of }
 import ./rules { can_stand_by, is_during, is_total_of }
 import ./station { Crew, Flight, Protection, Station }
 
@@ -67,30 +68,18 @@ pub fn assign(station: Station, flights: [Flight], period: Period) -> List<Spell
 // These crews take over from the last proposal's.
 data Proposal { crews: List<Crew>, until: Moment }
 
-// From this moment, one flight more or one fewer requires the level.
-data LevelChange { at: Moment, level: Protection, flights: Int }
-
 fn propose(station: Station, flights: [Flight], period: Period) -> List<Proposal> {
   station_changes = Set.of(station.changes())
-  level_changes = level_changes_of(flights)
-  ends = (station_changes.keys() + level_changes.map(change => change.at)).filter(
-    end => period.starts_at < end < period.ends_at
-  )
-
-  var proposals = List<Proposal>(), lineups = crewing.best_lineups(station, period.starts_at)
-  var on_standby = Map<Protection, Int>(), applied = 0, now = period.starts_at
-  for until in Set.of(ends).keys().sorted() + [period.ends_at] {
-    while level_changes.get(applied) is some(change) and change.at <= now {
-      on_standby.get_or_insert(change.level, 0) += change.flights
-      applied += 1
+  var proposals = List<Proposal>(), lineups = List<Lineup>()
+  var demand = Demand(flights), now = period.starts_at
+  for until in period.ends_when_cut(
+    station_changes.keys() + edges_of(flights.map(flight => flight.standby))
+  ) {
+    if now == period.starts_at or station_changes.has(now) {
+      lineups = crewing.best_lineups(station.ready_vehicles(now), station.ready_firefighters(now))
     }
 
-    on_standby.retain((_, count) => count > 0)
-    if now > period.starts_at and station_changes.has(now) {
-      lineups = crewing.best_lineups(station, now)
-    }
-
-    crews = crewing.choose(lineups, on_standby.keys()).crews
+    crews = crewing.choose(lineups, demand.advance_to(now)).crews
     if edit proposals.last() is some(last) and last.crews == crews {
       last.until = until
     } else {
@@ -101,15 +90,4 @@ fn propose(station: Station, flights: [Flight], period: Period) -> List<Proposal
   }
 
   proposals
-}
-
-fn level_changes_of(flights: [Flight]) -> List<LevelChange> {
-  var changes = List<LevelChange>()
-  for flight in flights {
-    changes.push(LevelChange { at: flight.standby.starts_at, level: flight.required, flights: 1 })
-    changes.push(LevelChange { at: flight.standby.ends_at, level: flight.required, flights: -1 })
-  }
-
-  changes.sort_by(change => change.at)
-  changes
 }
