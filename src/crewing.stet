@@ -3,6 +3,8 @@
 // Filling the largest vehicle first isn't enough: two small ones may carry more, and the only
 // driver may be sitting at a turret. So this searches the sets of vehicles, and for each one
 // matches firefighters to seats.
+import ./choice { preferred }
+import ./rules { is_at_least }
 import ./station { Crew, Protection, ReadyFirefighter, ReadyVehicle }
 
 pub data Lineup { crews: List<Crew>, protection: Protection }
@@ -20,6 +22,15 @@ pub fn best_lineups(vehicles: [ReadyVehicle], firefighters: [ReadyFirefighter]) 
 // Returns the lineup that meets the most of `levels`, and of those the one with the most vehicles,
 // then water, then foam.
 pub fn choose(lineups: [Lineup], levels: [Protection]) -> read Lineup {
+  claim result.crews == preferred(lineups, levels)
+
+  // No level goes unmet if some lineup would have met them all.
+  claim if any lineup in lineups {
+    every level in levels { is_at_least(lineup.protection, level) }
+  } {
+    every level in levels { is_at_least(result.protection, level) }
+  }
+
   lineups.max_by(lineup => {
     has = lineup.protection
     (levels.count(level => has.meets(level)), has.vehicles, has.water_liters, has.foam_liters)

@@ -29,12 +29,25 @@ pub fn Period.widened(self, margin: Duration) -> Period {
   Period { starts_at: @starts_at - margin, ends_at: @ends_at + margin }
 }
 
+pub spec fn has_edges_of(moments: [Moment], periods: [Period]) -> Bool {
+  every period in periods {
+    moments.has(period.starts_at) and moments.has(period.ends_at)
+  }
+}
+
 pub fn edges_of(periods: [Period]) -> List<Moment> {
+  claim has_edges_of(result, periods)
+
   periods.map(period => period.starts_at) + periods.map(period => period.ends_at)
 }
 
 // Cuts this period at each of `cuts` that's inside it, and returns the end of each piece, in order.
 pub fn Period.ends_when_cut(self, cuts: [Moment]) -> List<Moment> {
+  claim every piece, end in result {
+    start = if piece == 0 { @starts_at } else { result[piece - 1] }
+    start < end and every cut in cuts { cut <= start or end <= cut }
+  }
+
   var ends = cuts.filter(cut => @starts_at < cut < @ends_at).sorted()
   ends.dedup()
   ends + [@ends_at]

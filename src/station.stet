@@ -1,8 +1,9 @@
 // The station's vehicles and firefighters, and the flights that they protect, as the planner sees
 // them.
 import json { Json }
+import ./choice { firefighters_at, vehicles_at }
 import ./inputs { Liters }
-import ./period { Period, edges_of }
+import ./period { Period, edges_of, has_edges_of }
 
 pub data Vehicle {
   water_liters: Liters,
@@ -63,6 +64,8 @@ fn Firefighter.is_available(self, at: Moment) -> Bool {
 }
 
 pub fn Station.ready_vehicles(self, at: Moment) -> List<ReadyVehicle> {
+  claim result == vehicles_at(self, at)
+
   @vehicles.filter_map((id, vehicle) => {
     if not vehicle.is_available(at) { return none }
     Vehicle { water_liters, foam_liters, seats, .. } = vehicle
@@ -71,6 +74,8 @@ pub fn Station.ready_vehicles(self, at: Moment) -> List<ReadyVehicle> {
 }
 
 pub fn Station.ready_firefighters(self, at: Moment) -> List<ReadyFirefighter> {
+  claim result == firefighters_at(self, at)
+
   @firefighters.filter_map((id, firefighter) => {
     if not firefighter.is_available(at) { return none }
     some(ReadyFirefighter { id, qualifications: firefighter.qualifications })
@@ -79,10 +84,36 @@ pub fn Station.ready_firefighters(self, at: Moment) -> List<ReadyFirefighter> {
 
 // Returns every moment at which a vehicle or a firefighter may come or go, in no order.
 pub fn Station.changes(self) -> List<Moment> {
+  claim @changes_only_at(result)
+
   var periods = List<Period>()
-  for _, vehicle in @vehicles { periods.extend(vehicle.away) }
-  for _, firefighter in @firefighters { periods.extend(firefighter.shifts + firefighter.away) }
+  for _, vehicle in @vehicles {
+    invariant every id, done in @vehicles { _rest.has(id) or has_all(periods, done.away) }
+
+    periods.extend(vehicle.away)
+  }
+
+  for _, firefighter in @firefighters {
+    invariant every _, done in @vehicles { has_all(periods, done.away) }
+    invariant every id, done in @firefighters {
+      _rest.has(id) or (has_all(periods, done.shifts) and has_all(periods, done.away))
+    }
+
+    periods.extend(firefighter.shifts + firefighter.away)
+  }
+
   edges_of(periods)
+}
+
+spec fn has_all(periods: [Period], wanted: [Period]) -> Bool {
+  every period in wanted { periods.has(period) }
+}
+
+pub spec fn Station.changes_only_at(self, moments: [Moment]) -> Bool {
+  (every _, vehicle in @vehicles { has_edges_of(moments, vehicle.away) })
+    and every _, firefighter in @firefighters {
+      has_edges_of(moments, firefighter.shifts) and has_edges_of(moments, firefighter.away)
+    }
 }
 
 pub fn Station.has(self, resource: Resource) -> Bool {

@@ -1,5 +1,6 @@
 // Assigns crews to vehicles over a period. The crews at each moment depend only on who and what is
 // there and which flights are on standby, so they don't change with the period that's asked about.
+import ./choice { assigned, lineups_at }
 import ./crewing { Lineup }
 import ./demand { Demand }
 import ./inspection { inspect }
@@ -13,6 +14,18 @@ pub data Spell { period: Period, crews: List<Crew>, protection: Protection }
 pub spec fn Spell.keeps_rules(self, station: Station) -> Bool {
   is_total_of(@protection, station, @crews) and every moment: Moment {
     if is_during(moment, @period) { can_stand_by(station, @crews, moment) }
+  }
+}
+
+pub spec fn are_assigned(
+  crews: [Crew],
+  station: Station,
+  flights: [Flight],
+  from: Moment,
+  until: Moment,
+) -> Bool {
+  every moment: Moment {
+    if from <= moment < until { crews == assigned(station, flights, moment) }
   }
 }
 
@@ -39,6 +52,9 @@ pub fn assign(station: Station, flights: [Flight], period: Period) -> List<Spell
   }
 
   claim every spell in result { spell.keeps_rules(station) }
+  claim every spell in result {
+    are_assigned(spell.crews, station, flights, spell.period.starts_at, spell.period.ends_at)
+  }
 
   var spells = List<Spell>(), starts_at = period.starts_at
   for Proposal { crews, until } in propose(station, flights, period) {
@@ -68,18 +84,62 @@ pub fn assign(station: Station, flights: [Flight], period: Period) -> List<Spell
 // These crews take over from the last proposal's.
 data Proposal { crews: List<Crew>, until: Moment }
 
+spec fn start_of(proposals: [Proposal], index: Int, period: Period) -> Moment {
+  if proposals.get(index - 1) is some(previous) { previous.until } else { period.starts_at }
+}
+
 fn propose(station: Station, flights: [Flight], period: Period) -> List<Proposal> {
+  claim every index, proposal in result {
+    are_assigned(proposal.crews, station, flights, start_of(result, index, period), proposal.until)
+  }
+
   station_changes = Set.of(station.changes())
   var proposals = List<Proposal>(), lineups = List<Lineup>()
-  var demand = Demand(flights), now = period.starts_at
-  for until in period.ends_when_cut(
-    station_changes.keys() + edges_of(flights.map(flight => flight.standby))
-  ) {
+  var demand = Demand(flights, period.starts_at), now = period.starts_at
+  cuts = station_changes.keys() + edges_of(flights.map(flight => flight.standby))
+  prove station.changes_only_at(station_changes.keys())
+  prove station.changes_only_at(cuts)
+  prove every flight in flights {
+    cuts.has(flight.standby.starts_at) and cuts.has(flight.standby.ends_at)
+  }
+
+  ends = period.ends_when_cut(cuts)
+  for piece, until in ends {
+    invariant now == if piece == 0 { period.starts_at } else { ends[piece - 1] }
+    invariant demand.now <= now and is_permutation(demand.flights, flights)
+    invariant now == start_of(proposals, proposals.size, period)
+    invariant now == period.starts_at
+      or station_changes.has(now)
+      or lineups == lineups_at(station, now)
+    invariant every index, proposal in proposals {
+      are_assigned(
+        proposal.crews,
+        station,
+        flights,
+        start_of(proposals, index, period),
+        proposal.until,
+      )
+    }
+
     if now == period.starts_at or station_changes.has(now) {
       lineups = crewing.best_lineups(station.ready_vehicles(now), station.ready_firefighters(now))
     }
 
-    crews = crewing.choose(lineups, demand.advance_to(now)).crews
+    prove lineups == lineups_at(station, now)
+    levels = demand.advance_to(now)
+    crews = crewing.choose(lineups, levels).crews
+    prove every level: Protection { levels.has(level) == choice.is_required(level, flights, now) }
+    proof choice.order_of_levels_is_ignored(lineups, levels, choice.levels_at(flights, now))
+    prove every moment: Moment {
+      if now <= moment < until { crews == assigned(station, flights, moment) }
+    } by {
+      choice.crews_last(station, flights, cuts, now, moment)
+    }
+
+    prove if not station_changes.has(until) { lineups == lineups_at(station, until) } by {
+      choice.lineups_last(station, station_changes.keys(), now, until)
+    }
+
     if edit proposals.last() is some(last) and last.crews == crews {
       last.until = until
     } else {

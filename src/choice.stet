@@ -1,0 +1,104 @@
+// Which crews are assigned at a moment, in the terms that claims use. None of this runs. It takes
+// the search's lineups as they come, and calls no other code.
+part proofs/choice
+
+import ./crewing { Lineup }
+import ./rules { are_enough, can_stand_by, is_at_least, is_during, is_on_duty, is_serviceable }
+import ./station { Crew, Flight, Protection, ReadyFirefighter, ReadyVehicle, Station }
+
+// There's one assignment for each moment, whatever period or flight is asked about.
+pub spec fn assigned(station: Station, flights: [Flight], moment: Moment) -> [Crew] {
+  preferred(lineups_at(station, moment), levels_at(flights, moment))
+}
+
+// The assigned crews keep the rules, and are enough for this flight.
+pub spec fn is_covered(
+  station: Station,
+  flights: [Flight],
+  flight: Flight,
+  moment: Moment,
+) -> Bool {
+  crews = assigned(station, flights, moment)
+  can_stand_by(station, crews, moment) and are_enough(station, crews, flight)
+}
+
+pub spec fn lineups_at(station: Station, moment: Moment) -> [Lineup] {
+  searched(vehicles_at(station, moment), firefighters_at(station, moment)) else []
+}
+
+// To a proof, this is none if the search doesn't return.
+fn searched(vehicles: [ReadyVehicle], firefighters: [ReadyFirefighter]) -> List<Lineup>? {
+  crewing.best_lineups(vehicles, firefighters)
+}
+
+pub spec fn vehicles_at(station: Station, moment: Moment) -> [ReadyVehicle] {
+  station.vehicles.keys().filter_map(id => ready_vehicle(station, id, moment))
+}
+
+pub spec fn ready_vehicle(station: Station, id: Int, moment: Moment) -> ReadyVehicle? {
+  vehicle = try station.vehicles.get(id)
+  if not is_serviceable(vehicle, moment) { return none }
+  ReadyVehicle {
+    id,
+    water_liters: vehicle.water_liters,
+    foam_liters: vehicle.foam_liters,
+    seats: vehicle.seats,
+  }
+}
+
+pub spec fn firefighters_at(station: Station, moment: Moment) -> [ReadyFirefighter] {
+  station.firefighters.keys().filter_map(id => ready_firefighter(station, id, moment))
+}
+
+pub spec fn ready_firefighter(station: Station, id: Int, moment: Moment) -> ReadyFirefighter? {
+  firefighter = try station.firefighters.get(id)
+  if not is_on_duty(firefighter, moment) { return none }
+  ReadyFirefighter { id, qualifications: firefighter.qualifications }
+}
+
+pub spec fn is_required(level: Protection, flights: [Flight], moment: Moment) -> Bool {
+  any flight in flights {
+    flight.required == level and is_during(moment, flight.standby)
+  }
+}
+
+pub spec fn levels_at(flights: [Flight], moment: Moment) -> [Protection] {
+  claim result.all_distinct(level => level)
+  claim every level: Protection { result.has(level) == is_required(level, flights, moment) }
+
+  last = flights.last() else return []
+  others = levels_at(flights[..flights.size - 1], moment)
+  if is_during(moment, last.standby) and not others.has(last.required) {
+    others + [last.required]
+  } else {
+    others
+  }
+}
+
+// The crews of the first lineup that no other outranks.
+pub spec fn preferred(lineups: [Lineup], levels: [Protection]) -> [Crew] {
+  if lineups.find_where(lineup => is_unbeaten(lineup, lineups, levels)) is some(best) {
+    lineups[best].crews
+  } else {
+    []
+  }
+}
+
+pub spec fn is_unbeaten(lineup: Lineup, lineups: [Lineup], levels: [Protection]) -> Bool {
+  every other in lineups { not outranks(other.protection, lineup.protection, levels) }
+}
+
+// It meets more of the levels. Ties go to the most vehicles, then water, then foam.
+pub spec fn outranks(one: Protection, other: Protection, levels: [Protection]) -> Bool {
+  if levels_met(one, levels) != levels_met(other, levels) {
+    return levels_met(one, levels) > levels_met(other, levels)
+  }
+
+  if one.vehicles != other.vehicles { return one.vehicles > other.vehicles }
+  if one.water_liters != other.water_liters { return one.water_liters > other.water_liters }
+  one.foam_liters > other.foam_liters
+}
+
+pub spec fn levels_met(provided: Protection, levels: [Protection]) -> Int {
+  levels.count(level => is_at_least(provided, level))
+}

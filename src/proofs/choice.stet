@@ -1,0 +1,73 @@
+part of choice
+
+// The same vehicles and firefighters are ready in `one` at `moment` as in `other` at
+// `other_moment`.
+pub spec fn look_alike(one: Station, moment: Moment, other: Station, other_moment: Moment) -> Bool {
+  one.vehicles.keys() == other.vehicles.keys()
+    and one.firefighters.keys() == other.firefighters.keys()
+    and every id: Int {
+      ready_vehicle(one, id, moment) == ready_vehicle(other, id, other_moment)
+        and ready_firefighter(one, id, moment) == ready_firefighter(other, id, other_moment)
+    }
+}
+
+proof fn same_lineups(one: Station, moment: Moment, other: Station, other_moment: Moment) {
+  require look_alike(one, moment, other, other_moment)
+  claim lineups_at(one, moment) == lineups_at(other, other_moment)
+
+  prove vehicles_at(one, moment) == vehicles_at(other, other_moment)
+  prove firefighters_at(one, moment) == firefighters_at(other, other_moment)
+}
+
+pub proof fn order_of_levels_is_ignored(lineups: [Lineup], one: [Protection], other: [Protection]) {
+  require one.all_distinct(level => level), other.all_distinct(level => level)
+  require every level: Protection { one.has(level) == other.has(level) }
+  claim preferred(lineups, one) == preferred(lineups, other)
+
+  prove every level: Protection { one.count_of(level) == other.count_of(level) } by {
+    counted_once(one, level)
+    counted_once(other, level)
+  }
+
+  prove is_permutation(one, other)
+  prove every provided: Protection { levels_met(provided, one) == levels_met(provided, other) }
+  prove every lineup in lineups {
+    is_unbeaten(lineup, lineups, one) == is_unbeaten(lineup, lineups, other)
+  }
+}
+
+proof fn counted_once(levels: [Protection], level: Protection) {
+  require levels.all_distinct(each => each)
+  claim levels.count_of(level) == Int(levels.has(level))
+}
+
+pub proof fn lineups_last(station: Station, changes: [Moment], now: Moment, later: Moment) {
+  require station.changes_only_at(changes)
+  require now <= later, every change in changes { change <= now or later < change }
+  claim lineups_at(station, later) == lineups_at(station, now)
+
+  same_lineups(station, now, station, later)
+}
+
+pub proof fn crews_last(
+  station: Station,
+  flights: [Flight],
+  changes: [Moment],
+  now: Moment,
+  later: Moment,
+) {
+  require station.changes_only_at(changes)
+  require every flight in flights {
+    changes.has(flight.standby.starts_at) and changes.has(flight.standby.ends_at)
+  }
+
+  require now <= later, every change in changes { change <= now or later < change }
+  claim assigned(station, flights, later) == assigned(station, flights, now)
+
+  lineups_last(station, changes, now, later)
+  order_of_levels_is_ignored(
+    lineups_at(station, now),
+    levels_at(flights, now),
+    levels_at(flights, later),
+  )
+}
