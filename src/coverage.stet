@@ -1,7 +1,10 @@
 // Compares the assigned crews with each flight.
+part proofs/coverage
+
+import ./choice { assigned, is_covered }
 import ./period { Period }
-import ./rules { can_be_covered, is_at_least, is_during, share_a_moment }
-import ./station { Flight, Protection, Station }
+import ./rules { are_enough, can_stand_by, is_at_least, is_during, is_total_of, share_a_moment }
+import ./station { Crew, Flight, Protection, Station }
 import ./timeline { Spell }
 
 pub data Shortfall { period: Period, provided: Protection }
@@ -20,10 +23,12 @@ pub fn assess(station: Station, flights: [Flight], period: Period) -> List<Findi
     }
   }
 
-  // No shortfall is hidden.
-  claim every finding in result {
-    finding.position < flights.size
-      and reports_all(finding.shortfalls, station, flights[finding.position])
+  claim every finding in result { finding.is_true_of(station, flights) }
+
+  // Flights that are called covered at the same moment don't need the same firefighter in two
+  // places.
+  claim every moment: Moment { can_be_covered_together(result, station, flights, moment) } by {
+    the_assigned_crews_will_do(result, station, flights, moment)
   }
 
   spells = timeline.assign(station, flights, reach_of(flights, period))
@@ -31,19 +36,79 @@ pub fn assess(station: Station, flights: [Flight], period: Period) -> List<Findi
   for position, flight in flights {
     if not flight.standby.overlaps(period) { continue }
     lowest = lowest_of(spells_during(spells, flight.standby))
-    findings.push(Finding { position, lowest, shortfalls: shortfalls_of(flight, spells) })
+    shortfalls = shortfalls_of(flight, spells)
+    prove hide_nothing(shortfalls, station, flights, flight)
+    prove every shortfall in shortfalls { shortfall.is_real(station, flights, flight) }
+    prove is_never_under(lowest, station, flights, flight)
+    findings.push(Finding { position, lowest, shortfalls })
   }
 
   findings
 }
 
-pub spec fn reports_all(shortfalls: [Shortfall], station: Station, flight: Flight) -> Bool {
+// It describes the crews that `timeline.assign` gives for those moments.
+pub spec fn Finding.is_true_of(self, station: Station, flights: [Flight]) -> Bool {
+  flights.get(@position) is some(flight)
+    and hide_nothing(@shortfalls, station, flights, flight)
+    and (every shortfall in @shortfalls { shortfall.is_real(station, flights, flight) })
+    and is_never_under(@lowest, station, flights, flight)
+}
+
+pub spec fn hide_nothing(
+  shortfalls: [Shortfall],
+  station: Station,
+  flights: [Flight],
+  flight: Flight,
+) -> Bool {
   every moment: Moment {
     if is_during(moment, flight.standby) {
-      can_be_covered(station, flight, moment)
+      is_covered(station, flights, flight, moment)
         or any shortfall in shortfalls { is_during(moment, shortfall.period) }
     }
   }
+}
+
+pub spec fn Shortfall.is_real(self, station: Station, flights: [Flight], flight: Flight) -> Bool {
+  not is_at_least(@provided, flight.required) and every moment: Moment {
+    if is_during(moment, @period) {
+      is_during(moment, flight.standby)
+        and is_total_of(@provided, station, assigned(station, flights, moment))
+    }
+  }
+}
+
+pub spec fn is_never_under(
+  lowest: Protection,
+  station: Station,
+  flights: [Flight],
+  flight: Flight,
+) -> Bool {
+  every moment: Moment {
+    if is_during(moment, flight.standby) {
+      is_covered(station, flights, Flight { ..flight, required: lowest }, moment)
+    }
+  }
+}
+
+pub spec fn can_be_covered_together(
+  findings: [Finding],
+  station: Station,
+  flights: [Flight],
+  moment: Moment,
+) -> Bool {
+  any crews: List<Crew> {
+    can_stand_by(station, crews, moment) and every finding in findings {
+      if finding.calls_covered(flights, moment) {
+        are_enough(station, crews, flights[finding.position])
+      }
+    }
+  }
+}
+
+pub spec fn Finding.calls_covered(self, flights: [Flight], moment: Moment) -> Bool {
+  flights.get(@position) is some(flight)
+    and is_during(moment, flight.standby)
+    and every shortfall in @shortfalls { not is_during(moment, shortfall.period) }
 }
 
 // Returns `period`, stretched over the standby period of each flight that it overlaps.
@@ -113,6 +178,8 @@ fn spells_during(spells: [Spell], period: Period) -> [Spell] {
 }
 
 fn lowest_of(spells: [Spell]) -> Protection {
+  claim every spell in spells { is_at_least(spell.protection, result) }
+
   var lowest = spells[0].protection
   for spell in spells {
     lowest = Protection {

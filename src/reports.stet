@@ -5,11 +5,13 @@ import json { Json }
 import server/db
 import server/http { SignedIn }
 import server/verbs { Verbs }
-import ./airport { Airport, Listing }
+import ./airport { Airport, Listing, Scheduled }
+import ./choice { assigned, is_covered }
 import ./coverage { Finding }
 import ./inputs { Span }
 import ./period { Period }
-import ./station { Crew, Protection }
+import ./rules { can_stand_by, is_during, is_total_of, share_a_moment }
+import ./station { Crew, Flight, Protection, Station }
 import ./timeline
 
 pub fn add_routes(edit router: http.Router<Text>) {
@@ -24,14 +26,32 @@ data Assignments is Json { items: List<Assignment> }
 fn list_assignments(_: SignedIn<Text>, request: http.Request, span: Span) -> Assignments {
   asked = span.period()
   known = db.snapshot(tx => airport.load(edit tx, asked))
-  spells = request.compute(() => timeline.assign(known.station, known.flights(), asked))
   Assignments {
-    items: spells.map(spell => Assignment {
-      period: Flat(spell.period),
-      crews: spell.crews,
-      protection: spell.protection,
-    }),
+    items: request.compute(() => assignments_of(known.station, known.flights(), asked)),
   }
+}
+
+fn assignments_of(station: Station, flights: [Flight], asked: Period) -> List<Assignment> {
+  claim every moment: Moment {
+    if is_during(moment, asked) {
+      any shown in result { is_during(moment, shown.period.value) }
+    }
+  }
+
+  claim every shown in result {
+    is_total_of(shown.protection, station, shown.crews) and every moment: Moment {
+      if is_during(moment, shown.period.value) {
+        shown.crews == assigned(station, flights, moment)
+          and can_stand_by(station, shown.crews, moment)
+      }
+    }
+  }
+
+  timeline.assign(station, flights, asked).map(spell => Assignment {
+    period: Flat(spell.period),
+    crews: spell.crews,
+    protection: spell.protection,
+  })
 }
 
 data Shortfall is Json { period: Flat<Period>, provided: Protection, missing: Protection }
@@ -57,12 +77,55 @@ fn list_shortfalls(_: SignedIn<Text>, request: http.Request, span: Span) -> Cove
 
 fn report_flights(request: http.Request, asked: Period) -> List<FlightReport> {
   known = db.snapshot(tx => airport.load(edit tx, asked))
-  request.compute(() => {
-    coverage.assess(known.station, known.flights(), asked).map(finding => report_of(finding, known))
-  })
+  request.compute(() => reports_of(known, asked))
+}
+
+fn reports_of(known: Airport, asked: Period) -> List<FlightReport> {
+  claim every scheduled in known.schedule {
+    if share_a_moment(scheduled.flight.standby, asked) {
+      any report in result { report.is_about(scheduled) }
+    }
+  }
+
+  // A flight is called covered just when the crews that /assignments shows are always enough.
+  claim every report in result { report.has_right_verdict(known.station, known.flights()) }
+
+  var reports = List<FlightReport>()
+  for finding in coverage.assess(known.station, known.flights(), asked) {
+    reports.push(report_of(finding, known))
+  }
+
+  reports
+}
+
+spec fn FlightReport.is_about(self, scheduled: Scheduled) -> Bool {
+  @flight == scheduled.listing
+    and @standby == scheduled.flight.standby
+    and @required == scheduled.flight.required
+}
+
+spec fn FlightReport.has_right_verdict(self, station: Station, flights: [Flight]) -> Bool {
+  flight = Flight { standby: @standby, required: @required }
+  @is_covered == every moment: Moment {
+    if is_during(moment, @standby) { is_covered(station, flights, flight, moment) }
+  }
 }
 
 fn report_of(finding: Finding, known: Airport) -> FlightReport {
+  claim if finding.is_true_of(known.station, known.flights()) {
+    result.has_right_verdict(known.station, known.flights())
+  } by {
+    if finding.shortfalls.first() is some(first) {
+      prove is_during(first.period.starts_at, first.period)
+      prove not is_covered(
+        known.station,
+        known.flights(),
+        known.flights()[finding.position],
+        first.period.starts_at,
+      )
+    }
+  }
+
   scheduled = known.schedule[finding.position]
   required = scheduled.flight.required
   FlightReport {

@@ -82,12 +82,6 @@ pub spec fn are_enough(station: Station, crews: [Crew], flight: Flight) -> Bool 
     and foam_of(station, crews) >= flight.required.foam_liters
 }
 
-pub spec fn can_be_covered(station: Station, flight: Flight, moment: Moment) -> Bool {
-  any crews: List<Crew> {
-    can_stand_by(station, crews, moment) and are_enough(station, crews, flight)
-  }
-}
-
 pub spec fn is_there(station: Station, resource: Resource, moment: Moment) -> Bool {
   match resource {
     :vehicle(id) => station.vehicles.get(id) is some(vehicle) and is_serviceable(vehicle, moment)

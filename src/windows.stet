@@ -1,11 +1,11 @@
 // Finds when a vehicle or a firefighter can be spared.
 part proofs/windows
 
+import ./choice { is_covered }
 import ./coverage
 import ./period { Period }
 import ./rules {
-  can_be_covered, can_do_without, can_stand_by, is_at_least, is_total_of, is_during, is_there,
-  share_a_moment,
+  can_do_without, can_stand_by, is_at_least, is_total_of, is_during, is_there, share_a_moment,
 }
 import ./station { Flight, Resource, Station }
 import ./timeline { Spell }
@@ -19,12 +19,12 @@ pub fn find(station: Station, flights: [Flight], spared: Resource, period: Perio
     }
   }
 
-  // A flight that a window touches can be covered for all of its standby period.
+  // A flight that a window touches is covered by the assigned crews for all of its standby period.
   claim every window in result {
     every flight in flights {
       if share_a_moment(window, flight.standby) {
         every moment: Moment {
-          if is_during(moment, flight.standby) { can_be_covered(station, flight, moment) }
+          if is_during(moment, flight.standby) { is_covered(station, flights, flight, moment) }
         }
       }
     }
@@ -103,7 +103,7 @@ fn standby_of_short_flights(station: Station, flights: [Flight], period: Period)
   claim every flight in flights {
     if share_a_moment(flight.standby, period) and not result.has(flight.standby) {
       every moment: Moment {
-        if is_during(moment, flight.standby) { can_be_covered(station, flight, moment) }
+        if is_during(moment, flight.standby) { is_covered(station, flights, flight, moment) }
       }
     }
   }
