@@ -109,3 +109,32 @@ pub spec fn can_do_without(
     }
   }
 }
+
+// `after` is the same as `before`, except that `spared` is also away for `period`.
+pub spec fn is_after_booking(
+  after: Station,
+  before: Station,
+  spared: Resource,
+  period: Period,
+) -> Bool {
+  after.vehicles.keys() == before.vehicles.keys()
+    and after.firefighters.keys() == before.firefighters.keys()
+    and (every id, was in before.vehicles {
+      after.vehicles.get(id) is some(vehicle)
+        and vehicle == Vehicle { ..was, away: vehicle.away }
+        and has_added(vehicle.away, was.away, if spared == :vehicle(id) { period } else { none })
+    })
+    and every id, was in before.firefighters {
+      after.firefighters.get(id) is some(firefighter)
+        and firefighter == Firefighter { ..was, away: firefighter.away }
+        and has_added(
+          firefighter.away,
+          was.away,
+          if spared == :firefighter(id) { period } else { none },
+        )
+    }
+}
+
+pub spec fn has_added(after: [Period], before: [Period], added: Period?) -> Bool {
+  every period: Period { after.has(period) == (before.has(period) or added == period) }
+}

@@ -4,6 +4,7 @@ import json { Json }
 import ./choice { firefighters_at, vehicles_at }
 import ./inputs { Liters }
 import ./period { Period, edges_of, has_edges_of }
+import ./rules { is_after_booking }
 
 pub data Vehicle {
   water_liters: Liters,
@@ -123,12 +124,15 @@ pub fn Station.has(self, resource: Resource) -> Bool {
   }
 }
 
-pub fn Station.without(self, spared: Resource) -> Station {
-  var rest = copy self
+pub fn Station.with_booking(self, spared: Resource, period: Period) -> Station {
+  require @has(spared)
+  claim is_after_booking(result, self, spared, period)
+
+  var booked = copy self
   match spared {
-    :vehicle(id) => _ = rest.vehicles.swap_remove(id)
-    :firefighter(id) => _ = rest.firefighters.swap_remove(id)
+    :vehicle(id) => booked.vehicles[id].away.push(period)
+    :firefighter(id) => booked.firefighters[id].away.push(period)
   }
 
-  rest
+  booked
 }

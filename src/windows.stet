@@ -1,16 +1,17 @@
 // Finds when a vehicle or a firefighter can be spared.
 part proofs/windows
 
-import ./choice { is_covered }
+import ./choice { is_covered, is_safe_to_book }
 import ./coverage
 import ./period { Period }
 import ./rules {
-  can_do_without, can_stand_by, is_at_least, is_total_of, is_during, is_there, share_a_moment,
+  can_do_without, can_stand_by, is_after_booking, is_at_least, is_total_of, is_during, is_there,
+  share_a_moment,
 }
 import ./station { Flight, Resource, Station }
 import ./timeline { Spell }
 
-// Returns the longest windows in `period`, in order. Any part of a window is safe too.
+// Returns the longest windows in `period`, in order.
 pub fn find(station: Station, flights: [Flight], spared: Resource, period: Period) -> List<Period> {
   // At each moment of a window, one assignment that leaves them out covers every flight on standby.
   claim every window in result {
@@ -28,6 +29,17 @@ pub fn find(station: Station, flights: [Flight], spared: Resource, period: Perio
         }
       }
     }
+  }
+
+  // Any part of a window can be booked, and the crews that are then assigned leave no flight short.
+  claim every window in result {
+    every part: Period {
+      if window.starts_at <= part.starts_at and part.ends_at <= window.ends_at {
+        is_safe_to_book(station, flights, spared, part)
+      }
+    }
+  } by {
+    booking_is_safe(station, flights, spared, part)
   }
 
   // Nobody is spared who isn't there.
@@ -52,22 +64,26 @@ fn times_needed(
 ) -> List<Period> {
   claim every moment: Moment {
     if is_during(moment, period) {
-      can_do_without(station, spared, flights, moment)
+      (can_do_without(station, spared, flights, moment)
+          and stays_covered(station, flights, spared, moment))
         or any needed in result { is_during(moment, needed) }
     }
   }
 
-  rest = station.without(spared)
-  spells = timeline.assign(rest, flights, period)
+  booked = station.with_booking(spared, period)
+  spells = timeline.assign(booked, flights, period)
   needed = times_short(flights, spells)
 
   prove every moment: Moment {
     if is_during(moment, period) and not any short in needed { is_during(moment, short) } {
       can_do_without(station, spared, flights, moment)
+        and stays_covered(station, flights, spared, moment)
     }
   } by {
     if spells.first_where(spell => is_during(moment, spell.period)) is some(spell) {
-      the_rest_will_do(station, rest, spared, flights, spell, moment)
+      the_rest_will_do(station, booked, spared, period, flights, spell, moment)
+      prove covers_all(booked, flights, moment)
+      one_booking_stands_for_all(station, booked, spared, period, flights, moment)
     }
   }
 

@@ -71,3 +71,37 @@ pub proof fn crews_last(
     levels_at(flights, later),
   )
 }
+
+pub proof fn same_cover(
+  one: Station,
+  other: Station,
+  flights: [Flight],
+  flight: Flight,
+  moment: Moment,
+) {
+  require look_alike(one, moment, other, moment), is_covered(one, flights, flight, moment)
+  claim is_covered(other, flights, flight, moment)
+
+  same_lineups(one, moment, other, moment)
+  crews = assigned(one, flights, moment)
+  prove every crew in crews { is_ready(other, crew, moment) } by {
+    same_readiness(one, other, crew, moment)
+  }
+
+  prove every crew in crews {
+    ready_vehicle(one, crew.vehicle_id, moment) == ready_vehicle(other, crew.vehicle_id, moment)
+  }
+
+  prove water_of(one, crews) == water_of(other, crews)
+  prove foam_of(one, crews) == foam_of(other, crews)
+}
+
+proof fn same_readiness(one: Station, other: Station, crew: Crew, moment: Moment) {
+  require look_alike(one, moment, other, moment), is_ready(one, crew, moment)
+  claim is_ready(other, crew, moment)
+
+  prove ready_vehicle(one, crew.vehicle_id, moment) == ready_vehicle(other, crew.vehicle_id, moment)
+  prove every id in crew.firefighter_ids {
+    ready_firefighter(one, id, moment) == ready_firefighter(other, id, moment)
+  }
+}

@@ -1,30 +1,143 @@
 part of windows
 
-// Crews that are enough in a station that lacks someone are enough in the whole station too.
+// Crews that are enough while someone is booked leave them out, and would be enough without the
+// booking.
 proof fn the_rest_will_do(
   station: Station,
-  rest: Station,
+  booked: Station,
   spared: Resource,
+  period: Period,
   flights: [Flight],
   spell: Spell,
   moment: Moment,
 ) {
-  require is_all_but(rest, station, spared)
-  require is_total_of(spell.protection, rest, spell.crews)
-    and can_stand_by(rest, spell.crews, moment)
+  require is_after_booking(booked, station, spared, period), is_during(moment, period)
+  require is_total_of(spell.protection, booked, spell.crews)
+    and can_stand_by(booked, spell.crews, moment)
   require every flight in flights {
     if is_during(moment, flight.standby) { is_at_least(spell.protection, flight.required) }
   }
 
   claim can_do_without(station, spared, flights, moment)
+
+  prove every id: Int { booked.vehicles.has(id) == station.vehicles.has(id) }
+  prove every id: Int { booked.firefighters.has(id) == station.firefighters.has(id) }
+  prove every crew in spell.crews { rules.is_ready(station, crew, moment) }
+  prove can_stand_by(station, spell.crews, moment)
+  prove rules.leave_out(spell.crews, spared)
+  prove is_total_of(spell.protection, station, spell.crews)
 }
 
-spec fn is_all_but(rest: Station, station: Station, spared: Resource) -> Bool {
-  (every id: Int {
-    rest.vehicles.get(id) == if spared == :vehicle(id) { none } else { station.vehicles.get(id) }
-  })
-    and every id: Int {
-      rest.firefighters.get(id)
-        == if spared == :firefighter(id) { none } else { station.firefighters.get(id) }
+spec fn covers_all(station: Station, flights: [Flight], moment: Moment) -> Bool {
+  every flight in flights {
+    if is_during(moment, flight.standby) { is_covered(station, flights, flight, moment) }
+  }
+}
+
+// Every flight on standby is covered at `moment`, under any booking of `spared` that includes it.
+spec fn stays_covered(
+  station: Station,
+  flights: [Flight],
+  spared: Resource,
+  moment: Moment,
+) -> Bool {
+  every booked: Station {
+    every period: Period {
+      if is_after_booking(booked, station, spared, period) and is_during(moment, period) {
+        covers_all(booked, flights, moment)
+      }
     }
+  }
+}
+
+// During a booking, the crews don't depend on how long it is.
+proof fn one_booking_stands_for_all(
+  station: Station,
+  tried: Station,
+  spared: Resource,
+  whole: Period,
+  flights: [Flight],
+  moment: Moment,
+) {
+  require is_after_booking(tried, station, spared, whole), is_during(moment, whole)
+  require covers_all(tried, flights, moment)
+  claim stays_covered(station, flights, spared, moment)
+
+  prove every booked: Station {
+    every period: Period {
+      if is_after_booking(booked, station, spared, period) and is_during(moment, period) {
+        covers_all(booked, flights, moment)
+      }
+    }
+  } by {
+    prove choice.look_alike(tried, moment, booked, moment) by {
+      takes_only_its_own(tried, station, spared, whole, moment)
+      takes_only_its_own(booked, station, spared, period, moment)
+    }
+
+    prove every flight in flights {
+      if is_during(moment, flight.standby) { is_covered(booked, flights, flight, moment) }
+    } by {
+      choice.same_cover(tried, booked, flights, flight, moment)
+    }
+  }
+}
+
+proof fn takes_only_its_own(
+  booked: Station,
+  station: Station,
+  spared: Resource,
+  period: Period,
+  moment: Moment,
+) {
+  require is_after_booking(booked, station, spared, period)
+  claim every id: Int {
+    choice.ready_vehicle(booked, id, moment)
+      == if spared == :vehicle(id) and is_during(moment, period) {
+        none
+      } else {
+        choice.ready_vehicle(station, id, moment)
+      }
+  }
+
+  claim every id: Int {
+    choice.ready_firefighter(booked, id, moment)
+      == if spared == :firefighter(id) and is_during(moment, period) {
+        none
+      } else {
+        choice.ready_firefighter(station, id, moment)
+      }
+  }
+}
+
+// Outside a booking, the crews are what they were without it.
+proof fn booking_is_safe(station: Station, flights: [Flight], spared: Resource, period: Period) {
+  require every moment: Moment {
+    if is_during(moment, period) { stays_covered(station, flights, spared, moment) }
+  }
+
+  require every flight in flights {
+    if share_a_moment(period, flight.standby) {
+      every moment: Moment {
+        if is_during(moment, flight.standby) { is_covered(station, flights, flight, moment) }
+      }
+    }
+  }
+
+  claim is_safe_to_book(station, flights, spared, period)
+
+  prove every booked: Station {
+    every flight in flights {
+      every moment: Moment {
+        if is_after_booking(booked, station, spared, period)
+            and not is_during(moment, period)
+            and is_covered(station, flights, flight, moment) {
+          is_covered(booked, flights, flight, moment)
+        }
+      }
+    }
+  } by {
+    takes_only_its_own(booked, station, spared, period, moment)
+    choice.same_cover(station, booked, flights, flight, moment)
+  }
 }
