@@ -4,13 +4,14 @@ import error
 import format { Flat }
 import json { Json }
 import sql { Everyone, Row, Writable }
-import server/db { Page, Tx }
+import server/db { Db, Page, Tx }
 import server/http { Created, SignedIn }
 import server/row
 import server/row_ids { Id }
 import server/verbs { Verbs }
 import ./access { Bookings, Mechanic, WatchOfficer }
-import ./airport
+import ./airport { Airport }
+import ./choice { is_safe_to_book }
 import ./inputs { Paging, Reason, Since }
 import ./period { Period }
 import ./station { Resource }
@@ -44,6 +45,8 @@ fn list_bookings(_: SignedIn<Text>, since: Since, paging: Paging) -> Page<Bookin
 }
 
 fn book_vehicle(mechanic: Mechanic, edit tx: Tx, id: Int, new: NewBooking) -> Created<Booking> {
+  claim never uses Db.write except [save]
+
   Created(book(edit tx, access.vehicle_bookings_for(mechanic), :vehicle(id), new))
 }
 
@@ -53,6 +56,8 @@ fn book_firefighter(
   id: Int,
   new: NewBooking,
 ) -> Created<Booking> {
+  claim never uses Db.write except [save]
+
   Created(book(edit tx, access.firefighter_bookings_for(officer), :firefighter(id), new))
 }
 
@@ -64,23 +69,47 @@ fn book(
   spared: Resource,
   new: NewBooking,
 ) -> Booking {
+  claim never uses db.snapshot
+  claim never uses db.transaction
+
   period = inputs.plannable(new.period.value)
   known = airport.load(edit tx, period)
   if not known.station.has(spared) { fail error.not_found() }
-  if windows.find(known.station, known.flights(), spared, period) != [period] {
+  if not is_in_window(known, spared, period) {
     fail error.conflict("That period isn't inside a window.", code: "no_window")
   }
 
+  save(edit tx, bookings, spared, period, new.reason)
+}
+
+fn is_in_window(known: Airport, spared: Resource, period: Period) -> Bool {
+  claim if result {
+    is_safe_to_book(known.station, known.flights(), spared, period)
+  }
+
+  windows.find(known.station, known.flights(), spared, period) == [period]
+}
+
+// A claim in main.stet says when this may be called.
+fn save(
+  edit tx: Tx,
+  bookings: Writable<Bookings, Everyone>,
+  spared: Resource,
+  period: Period,
+  reason: Reason,
+) -> Booking {
   vehicle_id: Int? = if spared is :vehicle(id) { id } else { none }
   firefighter_id: Int? = if spared is :firefighter(id) { id } else { none }
   row.required(tx.execute_one<Booking>("""
     insert into {bookings} (vehicle_id, firefighter_id, starts_at, ends_at, reason)
-    values ({vehicle_id}, {firefighter_id}, {period.starts_at}, {period.ends_at}, {new.reason})
+    values ({vehicle_id}, {firefighter_id}, {period.starts_at}, {period.ends_at}, {reason})
     returning *
     """))
 }
 
 fn cancel_booking(caller: SignedIn<Text>, edit tx: Tx, id: Int) {
+  claim never uses Db.write except [Tx.delete]
+
   booking = error.found(tx.find<Booking>(access.bookings(), id))
   tx.delete(
     access.bookings_to_cancel(caller, is_of_vehicle: booking.vehicle_id is not none),

@@ -11,7 +11,9 @@ import server/db { Db, Tx }
 import server/http
 import ./access { Role }
 import ./accounts
+import ./airport
 import ./bookings
+import ./choice { is_safe_to_book }
 import ./database
 import ./fleet
 import ./levels
@@ -20,6 +22,21 @@ import ./reports
 import ./roster
 import ./schedule
 import ./sparing
+
+// A booking is saved only if it's safe by the records that its own transaction read for its period,
+// which include the bookings made before it. This can't say `inside db.change`, since one call of
+// that runs the transaction again after a conflict.
+claim before bookings.save(_, _, spared, period, _) inside bookings.book {
+  not bookings.save called
+    and last airport.load(_, asked) returned known
+    and asked == period
+    and is_safe_to_book(known.station, known.flights(), spared, period)
+}
+
+// No other route can write a booking.
+claim never uses access.vehicle_bookings_for except [bookings.book_vehicle]
+claim never uses access.firefighter_bookings_for except [bookings.book_firefighter]
+claim never uses access.bookings_to_cancel except [bookings.cancel_booking]
 
 fn add_routes(edit router: http.Router<Text>) {
   accounts.add_routes(edit router)
