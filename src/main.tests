@@ -8,6 +8,7 @@ import server/db { Schema }
 import server/request_search
 import server/scenarios { Reply, TestClient, anonymous, as_user, kill, start }
 import server/test_db
+import server/two_worlds
 import ./audit
 import ./logbook
 
@@ -61,6 +62,17 @@ test "a removed account can't sign in" {
     expect chief().delete("/accounts/1").status() == 204
     expect ann.get("/accounts").status() == 401
     expect chief().delete("/accounts/1").status() == 404
+  })
+}
+
+test "nobody but a chief learns anything of an account or its token" {
+  set_time_limit(120s)
+  two_worlds.run(with_server, worlds => {
+    others = [hire("sam", :scheduler), hire("mo", :mechanic), hire("olga", :watch_officer)]
+    _ = worlds.secretly(owner: chief(), outsiders: others + [anonymous()], () => {
+      id = created(chief().post("/accounts", `{"name":"deputy","role":"chief"}`))
+      chief().post("/accounts/{id}/token", "")
+    })
   })
 }
 
@@ -650,6 +662,29 @@ fn set_up_staff(name: Str) -> Customer {
 test "no route lets one trade change another's records" {
   set_time_limit(5m)
   access_test.run(with_server, set_up_staff, [:shared("/*")], read_rows: test_db.rows)
+}
+
+// A route that refused everyone but the chief would pass the test above.
+test "each trade can make, change and remove its own records" {
+  with_server(() => {
+    open_station()
+    (scheduler, mechanic, officer) =
+      (hire("sam", :scheduler), hire("mo", :mechanic), hire("olga", :watch_officer))
+    flight = created(scheduler.post("/flights", flight_body("AB 1", "10:00", 7)))
+    outage = created(post_outage(mechanic, 1, "08:00"))
+    recruit = created(officer.post("/firefighters", `{"name":"Ann","qualifications":[]}`))
+    shift = created(post_shift(officer, recruit, "08:00", "12:00"))
+    expect scheduler.post("/flights/import", `{"flights":[]}`).status() == 200
+    for (client, path, change) in [
+      (scheduler, "/flights/{flight}", flight_body("AB 1", "11:00", 9)),
+      (mechanic, "/outages/{outage}", ending("09:00")),
+      (officer, "/shifts/{shift}", ending("09:00")),
+      (officer, "/firefighters/{recruit}", `{"name":"Anne"}`),
+    ] {
+      expect client.patch(path, change).status() == 200
+      expect client.delete(path).status() == 204
+    }
+  })
 }
 
 test "no generated request panics or gets a 500" (seed: request_search.Seed) {
