@@ -23,11 +23,13 @@ pub fn assess(station: Station, flights: [Flight], period: Period) -> List<Findi
     }
   }
 
+  // No shortfall is hidden, and none is made up.
   claim every finding in result { finding.is_true_of(station, flights) }
 
   // Flights that are called covered at the same moment don't need the same firefighter in two
   // places.
   claim every moment: Moment { can_be_covered_together(result, station, flights, moment) } by {
+    // Every flight was compared with the same crews.
     the_assigned_crews_will_do(result, station, flights, moment)
   }
 

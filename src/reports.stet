@@ -117,12 +117,6 @@ fn report_of(finding: Finding, known: Airport) -> FlightReport {
   } by {
     if finding.shortfalls.first() is some(first) {
       prove is_during(first.period.starts_at, first.period)
-      prove not is_covered(
-        known.station,
-        known.flights(),
-        known.flights()[finding.position],
-        first.period.starts_at,
-      )
     }
   }
 

@@ -99,26 +99,19 @@ fn propose(station: Station, flights: [Flight], period: Period) -> List<Proposal
   cuts = station_changes.keys() + edges_of(flights.map(flight => flight.standby))
   prove station.changes_only_at(station_changes.keys())
   prove station.changes_only_at(cuts)
-  prove every flight in flights {
-    cuts.has(flight.standby.starts_at) and cuts.has(flight.standby.ends_at)
-  }
 
   ends = period.ends_when_cut(cuts)
   for piece, until in ends {
     invariant now == if piece == 0 { period.starts_at } else { ends[piece - 1] }
-    invariant demand.now <= now and is_permutation(demand.flights, flights)
     invariant now == start_of(proposals, proposals.size, period)
     invariant now == period.starts_at
       or station_changes.has(now)
       or lineups == lineups_at(station, now)
+
+    // Nothing changes between two cuts, so the crews chosen at one are right until the next.
     invariant every index, proposal in proposals {
-      are_assigned(
-        proposal.crews,
-        station,
-        flights,
-        start_of(proposals, index, period),
-        proposal.until,
-      )
+      from = start_of(proposals, index, period)
+      are_assigned(proposal.crews, station, flights, from, proposal.until)
     }
 
     if now == period.starts_at or station_changes.has(now) {

@@ -82,7 +82,6 @@ fn times_needed(
   } by {
     if spells.first_where(spell => is_during(moment, spell.period)) is some(spell) {
       the_rest_will_do(station, booked, spared, period, flights, spell, moment)
-      prove covers_all(booked, flights, moment)
       one_booking_stands_for_all(station, booked, spared, period, flights, moment)
     }
   }

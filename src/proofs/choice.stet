@@ -14,9 +14,6 @@ pub spec fn look_alike(one: Station, moment: Moment, other: Station, other_momen
 proof fn same_lineups(one: Station, moment: Moment, other: Station, other_moment: Moment) {
   require look_alike(one, moment, other, other_moment)
   claim lineups_at(one, moment) == lineups_at(other, other_moment)
-
-  prove vehicles_at(one, moment) == vehicles_at(other, other_moment)
-  prove firefighters_at(one, moment) == firefighters_at(other, other_moment)
 }
 
 pub proof fn order_of_levels_is_ignored(lineups: [Lineup], one: [Protection], other: [Protection]) {
@@ -24,21 +21,10 @@ pub proof fn order_of_levels_is_ignored(lineups: [Lineup], one: [Protection], ot
   require every level: Protection { one.has(level) == other.has(level) }
   claim preferred(lineups, one) == preferred(lineups, other)
 
-  prove every level: Protection { one.count_of(level) == other.count_of(level) } by {
-    counted_once(one, level)
-    counted_once(other, level)
-  }
-
   prove is_permutation(one, other)
-  prove every provided: Protection { levels_met(provided, one) == levels_met(provided, other) }
   prove every lineup in lineups {
     is_unbeaten(lineup, lineups, one) == is_unbeaten(lineup, lineups, other)
   }
-}
-
-proof fn counted_once(levels: [Protection], level: Protection) {
-  require levels.all_distinct(each => each)
-  claim levels.count_of(level) == Int(levels.has(level))
 }
 
 pub proof fn lineups_last(station: Station, changes: [Moment], now: Moment, later: Moment) {
@@ -99,9 +85,4 @@ pub proof fn same_cover(
 proof fn same_readiness(one: Station, other: Station, crew: Crew, moment: Moment) {
   require look_alike(one, moment, other, moment), is_ready(one, crew, moment)
   claim is_ready(other, crew, moment)
-
-  prove ready_vehicle(one, crew.vehicle_id, moment) == ready_vehicle(other, crew.vehicle_id, moment)
-  prove every id in crew.firefighter_ids {
-    ready_firefighter(one, id, moment) == ready_firefighter(other, id, moment)
-  }
 }

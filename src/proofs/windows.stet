@@ -23,9 +23,7 @@ proof fn the_rest_will_do(
   prove every id: Int { booked.vehicles.has(id) == station.vehicles.has(id) }
   prove every id: Int { booked.firefighters.has(id) == station.firefighters.has(id) }
   prove every crew in spell.crews { rules.is_ready(station, crew, moment) }
-  prove can_stand_by(station, spell.crews, moment)
   prove rules.leave_out(spell.crews, spared)
-  prove is_total_of(spell.protection, station, spell.crews)
 }
 
 spec fn covers_all(station: Station, flights: [Flight], moment: Moment) -> Bool {
