@@ -128,12 +128,39 @@ def check_bookings(short_before):
     assert status == 409 and b"no_window" in reply, (status, reply)
 
 
+def stagger_shifts():
+    """Everyone arrives and leaves at a second of their own, so the crews change far more often."""
+    page = ok("GET", "/shifts?limit=500")
+    shifts = page["items"]
+    while "next" in page:
+        page = ok("GET", f"/shifts?limit=500&after={page['next']}")
+        shifts += page["items"]
+    for shift in shifts:
+        ok("PATCH", f"/shifts/{shift['id']}", {
+            edge: (
+                datetime.fromisoformat(shift[edge][:-1]) + timedelta(seconds=rng.randrange(900))
+            ).isoformat() + "Z"
+            for edge in ["starts_at", "ends_at"]
+        })
+
+
+def check_fleet_of_one_make():
+    for vehicle in range(1, VEHICLES + 1):
+        ok("PATCH", f"/vehicles/{vehicle}", {
+            "water_liters": 12_000, "foam_liters": 1500, "seats": ["driver-0", "driver-1", "turret"],
+        })
+    assert len(report("/coverage")) == DAYS * FLIGHTS_A_DAY
+    assert report("/vehicles/1/windows")
+
+
 server = subprocess.Popen([os.environ["PROGRAM"]], env={**os.environ, "ADMIN_TOKEN": TOKEN})
 try:
     wait_until_up()
     enter_station()
     enter_flights()
     check_bookings(check_reports())
+    stagger_shifts()
+    check_fleet_of_one_make()
 finally:
     server.terminate()
     server.wait()
