@@ -1,7 +1,8 @@
 import random
+import tasks
 import ./samples {
   can_cover_all, falls_in, hour, hours, is_enough, level, on_duty, random_flights, random_period,
-  random_station, station_of, truck,
+  random_large_station, random_station, station_of, truck,
 }
 import ./station { Firefighter }
 
@@ -51,4 +52,24 @@ test "the crews don't depend on the period that's asked about" (seed: u32) {
   for spell in assign(given, flights, part) {
     expect spell.crews == spell_at(whole, spell.period.starts_at).crews
   }
+}
+
+// A month can have thousands of searches, and trying every set of 20 vehicles takes seconds.
+fn expect_quick_assignment(given: Station) {
+  spells = tasks.isolated(
+    limits: tasks.Limits { cpu: :total(500ms) },
+    () => assign(given, [], hours(0, 1)),
+  )
+  expect spells.map(spell => spell.period) == [hours(0, 1)]
+}
+
+test "the largest fleet is crewed quickly if it has only a few makes" (seed: u32) {
+  var rng = random.new(seed)
+  var given = random_large_station(edit rng, people: 8 + rng.below(120))
+  makes = 1 + rng.below(3)
+  for id in given.vehicles.keys() {
+    given.vehicles[id] = copy given.vehicles[1 + (id - 1) % makes]
+  }
+
+  expect_quick_assignment(given)
 }
