@@ -70,7 +70,7 @@ fn Search.new(vehicles: [ReadyVehicle], firefighters: [ReadyFirefighter]) -> Sea
   var most_trucks =
     how_many_fit(trucks.map(truck => truck.vehicle.seats.size), firefighter_ids.size)
   for qualification, people in holders {
-    seat_counts = trucks.map(truck => truck.vehicle.seats.count(seat => seat == qualification))
+    seat_counts = trucks.map(truck => seats_for(truck.vehicle, qualification))
     most_trucks = min(most_trucks, how_many_fit(seat_counts, people.size))
   }
 
@@ -90,23 +90,36 @@ fn how_many_fit(seat_counts: [Int], people: Int) -> Int {
 
 // Adds to `best` the lineups that have the trucks of `seating` and any of `candidates`.
 fn Search.extend(self, seating: Seating, candidates: [Size], edit best: List<Lineup>) {
-  var possible = List<Size>(), larger = List<Seating>()
-  for truck in candidates {
-    larger.push(@with_truck(seating, truck) else continue)
-    possible.push(truck)
-  }
+  var larger = Map<Size, Seating>()
+  for truck in candidates { larger[truck] = @with_truck(seating, truck) else continue }
 
+  var possible = larger.keys()
   if possible.is_empty() and not is_matched(best, seating.protection) {
     best.retain(lineup => not seating.protection.meets(lineup.protection))
     best.push(@lineup(seating))
   }
 
-  for next in 0..possible.size {
-    if is_matched(best, @upper_bound(seating, possible[next..])) { return }
+  while not possible.is_empty() {
+    if is_matched(best, @upper_bound(seating, possible)) { return }
+    next = possible.remove(0)
 
     // allow(may-not-terminate): each call has fewer candidates.
-    @extend(larger[next], possible[next + 1..], edit best)
+    @extend(larger[next], possible, edit best)
+
+    // The lineups that remain leave `next` idle, so they needn't try a truck that it could replace.
+    possible.retain(truck => not can_replace(@trucks[next].vehicle, @trucks[truck].vehicle))
   }
+}
+
+// Whether `one` carries at least as much as `other`, and could be filled from its crew.
+fn can_replace(one: ReadyVehicle, other: ReadyVehicle) -> Bool {
+  one.water_liters >= other.water_liters
+    and one.foam_liters >= other.foam_liters
+    and one.seats.all(seat => seats_for(one, seat) <= seats_for(other, seat))
+}
+
+fn seats_for(vehicle: ReadyVehicle, qualification: Str) -> Int {
+  vehicle.seats.count(seat => seat == qualification)
 }
 
 fn is_matched(best: [Lineup], protection: Protection) -> Bool {
