@@ -73,3 +73,8 @@ test "the largest fleet is crewed quickly if it has only a few makes" (seed: u32
 
   expect_quick_assignment(given)
 }
+
+test "the largest fleet is crewed quickly if more water always means less foam" {
+  vehicles = List.filled_by(20, n => truck(1 << n, 1_000_000 - (1 << n), ["driver"]))
+  expect_quick_assignment(station_of(vehicles, List.filled(10, on_duty(["driver"]))))
+}
