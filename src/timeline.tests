@@ -78,3 +78,19 @@ test "the largest fleet is crewed quickly if more water always means less foam" 
   vehicles = List.filled_by(20, n => truck(1 << n, 1_000_000 - (1 << n), ["driver"]))
   expect_quick_assignment(station_of(vehicles, List.filled(10, on_duty(["driver"]))))
 }
+
+test "the largest fleet is crewed quickly, whatever its tanks hold" (seed: u32) {
+  var rng = random.new(seed)
+
+  // Foam rises with water, falls with it or ignores it, either exactly or roughly.
+  (slope, scatter) = (rng.below(3) - 1, [1, 1000, 300_000][rng.below(3)])
+  seats: List<Text> = List.filled(1 + rng.below(8), "driver")
+  vehicles = List.filled_by(20, _ => {
+    water = rng.below(300_000)
+    truck(water, 300_000 + slope * water + rng.below(scatter), seats)
+  })
+
+  expect_quick_assignment(
+    station_of(vehicles, List.filled(rng.below(21 * seats.size), on_duty(["driver"])))
+  )
+}
