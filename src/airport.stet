@@ -38,6 +38,7 @@ pub fn load(edit tx: Tx, period: Period) -> Airport {
     station: Station {
       vehicles: load_vehicles(edit tx, horizon),
       firefighters: load_firefighters(edit tx, horizon),
+      levels: by_category.map((_, level) => required_by(level)),
     },
     schedule: listings.map(listing => Scheduled {
       listing,
@@ -52,11 +53,15 @@ fn flight_at(scheduled_at: Moment, level: Level) -> Flight {
       starts_at: scheduled_at - 1m * level.standby_minutes_before,
       ends_at: scheduled_at + 1m * level.standby_minutes_after,
     },
-    required: Protection {
-      vehicles: level.vehicles,
-      water_liters: level.water_liters,
-      foam_liters: level.foam_liters,
-    },
+    required: required_by(level),
+  }
+}
+
+fn required_by(level: Level) -> Protection {
+  Protection {
+    vehicles: level.vehicles,
+    water_liters: level.water_liters,
+    foam_liters: level.foam_liters,
   }
 }
 

@@ -50,12 +50,16 @@ pub spec fn is_safe_to_book(
 }
 
 pub spec fn lineups_at(station: Station, moment: Moment) -> [Lineup] {
-  searched(vehicles_at(station, moment), firefighters_at(station, moment)) else []
+  searched(vehicles_at(station, moment), firefighters_at(station, moment), station.levels) else []
 }
 
 // To a proof, this is none if the search doesn't return.
-fn searched(vehicles: [ReadyVehicle], firefighters: [ReadyFirefighter]) -> List<Lineup>? {
-  crewing.best_lineups(vehicles, firefighters)
+fn searched(
+  vehicles: [ReadyVehicle],
+  firefighters: [ReadyFirefighter],
+  levels: [Protection],
+) -> List<Lineup>? {
+  crewing.best_lineups(vehicles, firefighters, levels)
 }
 
 pub spec fn vehicles_at(station: Station, moment: Moment) -> [ReadyVehicle] {

@@ -9,10 +9,14 @@ import ./station { Crew, Protection, ReadyFirefighter, ReadyVehicle }
 
 pub data Lineup { crews: List<Crew>, protection: Protection }
 
-// Returns lineups that between them meet every level that any lineup could. None is as good as
-// another in vehicles, water and foam all at once, and there's always at least one.
-pub fn best_lineups(vehicles: [ReadyVehicle], firefighters: [ReadyFirefighter]) -> List<Lineup> {
-  search = Search.new(vehicles, firefighters)
+// Returns lineups that include the best one to `choose`, whichever of `levels` are required.
+// There's always at least one.
+pub fn best_lineups(
+  vehicles: [ReadyVehicle],
+  firefighters: [ReadyFirefighter],
+  levels: [Protection],
+) -> List<Lineup> {
+  search = Search.new(vehicles, firefighters, levels)
   var best = List<Lineup>()
   nobody = Seating { posts: List.filled(search.firefighter_ids.size, none) }
   search.extend(nobody, List.filled_by(search.trucks.size, truck => truck), edit best)
@@ -33,12 +37,21 @@ pub fn choose(lineups: [Lineup], levels: [Protection]) -> read Lineup {
 
   lineups.max_by(lineup => {
     has = lineup.protection
-    (levels.count(level => has.meets(level)), has.vehicles, has.water_liters, has.foam_liters)
+    (levels.count(level => has.meets(level)), tie_break(has))
   }) else panic("there's always a lineup, even if it has no crews")
 }
 
+fn tie_break(has: Protection) -> (Int, Int, Int) {
+  (has.vehicles, has.water_liters, has.foam_liters)
+}
+
 // The search refers to trucks and firefighters by their positions in its lists.
-type Search { trucks: List<Truck>, firefighter_ids: List<Int>, most_trucks: Int }
+type Search {
+  trucks: List<Truck>,
+  firefighter_ids: List<Int>,
+  most_trucks: Int,
+  levels: List<Protection>,
+}
 
 // `qualified` has the firefighters who could take each seat.
 type Truck { vehicle: ReadyVehicle, qualified: List<List<Size>> }
@@ -47,7 +60,11 @@ type Post { truck: Size, seat: Size }
 // Some trucks with every seat filled. `posts` says where each firefighter sits.
 type Seating { posts: List<Post?>, trucks: List<Size> = [], protection: Protection = Protection {} }
 
-fn Search.new(vehicles: [ReadyVehicle], firefighters: [ReadyFirefighter]) -> Search {
+fn Search.new(
+  vehicles: [ReadyVehicle],
+  firefighters: [ReadyFirefighter],
+  levels: [Protection],
+) -> Search {
   firefighter_ids = firefighters.map(firefighter => firefighter.id)
   var holders = Map<Text, List<Size>>()
   for position, firefighter in firefighters {
@@ -74,7 +91,7 @@ fn Search.new(vehicles: [ReadyVehicle], firefighters: [ReadyFirefighter]) -> Sea
     most_trucks = min(most_trucks, how_many_fit(seat_counts, people.size))
   }
 
-  Search { trucks, firefighter_ids, most_trucks }
+  Search { trucks, firefighter_ids, most_trucks, levels }
 }
 
 // Returns the most trucks that this many people could fill, given each truck's number of seats.
@@ -94,13 +111,14 @@ fn Search.extend(self, seating: Seating, candidates: [Size], edit best: List<Lin
   for truck in candidates { larger[truck] = @with_truck(seating, truck) else continue }
 
   var possible = larger.keys()
-  if possible.is_empty() and not is_matched(best, seating.protection) {
-    best.retain(lineup => not seating.protection.meets(lineup.protection))
-    best.push(@lineup(seating))
+  if possible.is_empty() and not @is_matched(best, seating.protection) {
+    found = [@lineup(seating)]
+    best.retain(lineup => not @is_matched(found, lineup.protection))
+    best.extend(found)
   }
 
   while not possible.is_empty() {
-    if is_matched(best, @upper_bound(seating, possible)) { return }
+    if @is_matched(best, @upper_bound(seating, possible)) { return }
     next = possible.remove(0)
 
     // allow(may-not-terminate): each call has fewer candidates.
@@ -122,8 +140,13 @@ fn seats_for(vehicle: ReadyVehicle, qualification: Str) -> Int {
   vehicle.seats.count(seat => seat == qualification)
 }
 
-fn is_matched(best: [Lineup], protection: Protection) -> Bool {
-  best.any(lineup => lineup.protection.meets(protection))
+// Whether one of `lineups` meets every level that `protection` does, and wouldn't lose a tie to it.
+fn Search.is_matched(self, lineups: [Lineup], protection: Protection) -> Bool {
+  met = @levels.filter(level => protection.meets(level))
+  lineups.any(lineup => {
+    tie_break(lineup.protection) >= tie_break(protection)
+      and met.all(level => lineup.protection.meets(level))
+  })
 }
 
 // Adding some of `candidates` to `seating` can't give more than this.

@@ -6,12 +6,12 @@ import ./samples {
 }
 import ./station { Station }
 
-fn lineups_of(given: Station, at: Moment) -> List<Lineup> {
-  best_lineups(given.ready_vehicles(at), given.ready_firefighters(at))
+fn lineups_of(given: Station, at: Moment, levels: [Protection]) -> List<Lineup> {
+  best_lineups(given.ready_vehicles(at), given.ready_firefighters(at), levels)
 }
 
 fn chosen(given: Station, levels: List<Protection>) -> Lineup {
-  copy choose(lineups_of(given, hour(0)), levels)
+  copy choose(lineups_of(given, hour(0), levels), levels)
 }
 
 test "the only driver is moved from the turret to the wheel" {
@@ -41,7 +41,8 @@ test "the search finds all that trying every seating does, and no more" (seed: u
   var rng = random.new(seed)
   for _ in 0..10 {
     (given, at) = (random_station(edit rng), hour(rng.below(12)))
-    (found, possible) = (lineups_of(given, at), achievable(given, at))
+    possible = achievable(given, at)
+    found = lineups_of(given, at, levels: possible)
     expect found.all(lineup => possible.has(lineup.protection))
     expect possible.all(protection => found.any(lineup => is_enough(lineup.protection, protection)))
   }
@@ -57,9 +58,41 @@ test "the search finds just the best lineups of the largest fleet, short of crew
   set_time_limit(120s)
   var rng = random.new(seed)
   given = random_large_station(edit rng, people: 8 + rng.below(60))
-  found = lineups_of(given, hour(0))
   best = best_achievable(given, hour(0))
+  found = lineups_of(given, hour(0), levels: best)
   expect unbeaten(found.map(lineup => lineup.protection)) == best
   expect found.size == best.size
   expect found.all(lineup => inspect(given, lineup.crews, hours(0, 1)) == lineup.protection)
+}
+
+test "whichever of the chief's levels are required, the largest fleet's best lineup is chosen" (
+  seed: u32,
+) {
+  set_time_limit(120s)
+  var rng = random.new(seed)
+  given = random_large_station(edit rng, people: 8 + rng.below(60))
+  best = best_achievable(given, hour(0))
+
+  // Each level is close to what some lineup provides, and may be just out of reach.
+  levels = List.filled_by(1 + rng.below(10), _ => {
+    near = best[rng.below(best.size)]
+    level(
+      near.vehicles - rng.below(2),
+      near.water_liters + 1 - rng.below(8),
+      near.foam_liters + 1 - rng.below(8),
+    )
+  })
+
+  found = lineups_of(given, hour(0), levels)
+  for _ in 0..20 {
+    required = levels.filter(_ => rng.below(3) == 0)
+    expect choose(found, required).protection == best.max_by(has => {
+      (
+        required.count(needs => is_enough(has, needs)),
+        has.vehicles,
+        has.water_liters,
+        has.foam_liters,
+      )
+    })
+  }
 }

@@ -119,6 +119,7 @@ pub spec fn is_after_booking(
 ) -> Bool {
   after.vehicles.keys() == before.vehicles.keys()
     and after.firefighters.keys() == before.firefighters.keys()
+    and after.levels == before.levels
     and (every id, was in before.vehicles {
       after.vehicles.get(id) is some(vehicle)
         and vehicle == Vehicle { ..was, away: vehicle.away }

@@ -23,8 +23,12 @@ pub fn level(vehicles: Int, water: Int, foam: Int) -> Protection {
 }
 
 // Ids count from 1.
-pub fn station_of(vehicles: List<Vehicle>, firefighters: List<Firefighter>) -> Station {
-  var made = Station { vehicles: Map(), firefighters: Map() }
+pub fn station_of(
+  vehicles: List<Vehicle>,
+  firefighters: List<Firefighter>,
+  levels: List<Protection> = [],
+) -> Station {
+  var made = Station { vehicles: Map(), firefighters: Map(), levels }
   for index, vehicle in vehicles { made.vehicles[index + 1] = vehicle }
   for index, firefighter in firefighters { made.firefighters[index + 1] = firefighter }
   made
@@ -54,7 +58,12 @@ pub fn random_station(edit rng: random.Rng) -> Station {
     away: random_periods(edit rng),
   })
 
-  station_of(vehicles, firefighters)
+  // These are all the levels that `random_flights` can draw.
+  station_of(
+    vehicles,
+    firefighters,
+    List.filled_by(3 * 6 * 6, n => level(n / 36, n / 6 % 6, n % 6)),
+  )
 }
 
 pub fn random_flights(edit rng: random.Rng) -> List<Flight> {

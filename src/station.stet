@@ -16,8 +16,13 @@ pub data Vehicle {
 // `away` has their bookings.
 pub data Firefighter { qualifications: List<Text>, shifts: List<Period>, away: List<Period> = [] }
 
-// Both are keyed by id.
-pub data Station { vehicles: Map<Int, Vehicle>, firefighters: Map<Int, Firefighter> }
+// The maps are keyed by id. `levels` has all that a flight may require, since the search for crews
+// doesn't try to meet any other.
+pub data Station {
+  vehicles: Map<Int, Vehicle>,
+  firefighters: Map<Int, Firefighter>,
+  levels: List<Protection>,
+}
 
 // What the choice of crews may depend on, of a vehicle that's serviceable or a firefighter who is
 // on duty. Neither has any times, so a booking can't affect the crews outside its own period.

@@ -115,7 +115,11 @@ fn propose(station: Station, flights: [Flight], period: Period) -> List<Proposal
     }
 
     if now == period.starts_at or station_changes.has(now) {
-      lineups = crewing.best_lineups(station.ready_vehicles(now), station.ready_firefighters(now))
+      lineups = crewing.best_lineups(
+        station.ready_vehicles(now),
+        station.ready_firefighters(now),
+        station.levels,
+      )
     }
 
     prove lineups == lineups_at(station, now)

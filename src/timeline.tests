@@ -24,6 +24,7 @@ test "flights that overlap are covered by one assignment" {
   given = station_of(
     [truck(9, 1, ["driver"]), truck(1, 9, ["driver"]), truck(5, 5, ["driver"])],
     [on_duty(["driver"])],
+    [level(1, 5, 1), level(1, 1, 5)],
   )
   flights = [
     Flight { standby: hours(0, 2), required: level(1, 5, 1) },

@@ -1,10 +1,11 @@
 part of choice
 
 // The same vehicles and firefighters are ready in `one` at `moment` as in `other` at
-// `other_moment`.
+// `other_moment`, for the same levels.
 pub spec fn look_alike(one: Station, moment: Moment, other: Station, other_moment: Moment) -> Bool {
   one.vehicles.keys() == other.vehicles.keys()
     and one.firefighters.keys() == other.firefighters.keys()
+    and one.levels == other.levels
     and every id: Int {
       ready_vehicle(one, id, moment) == ready_vehicle(other, id, other_moment)
         and ready_firefighter(one, id, moment) == ready_firefighter(other, id, other_moment)
