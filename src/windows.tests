@@ -1,4 +1,5 @@
 import random
+import tasks
 import ./samples {
   can_cover_all, falls_in, hour, hours, is_present, level, on_duty, random_flights, random_period,
   random_station, resources_of, sent_away, station_of, truck,
@@ -57,4 +58,29 @@ test "every hour that the model can spare is offered" (seed: u32) {
       .all(at => not falls_in(touched, at) or can_cover_all(reduced, flights, at))
     if is_safe and is_present(given, spared, hour(n)) { expect falls_in(offered, hour(n)) }
   }
+}
+
+// A request has 256 MB for 77,500 flights, and this allows about as much for each.
+fn find_in_limited_memory(
+  given: Station,
+  flights: [Flight],
+  spared: Resource,
+  asked: Period,
+) -> List<Period> {
+  limits = tasks.Limits { memory: 3500 * flights.size }
+  tasks.isolated(limits: limits, () => find(given, flights, spared, asked))
+}
+
+// Two drivers take turns by the hour, so the crews change every hour until `until`.
+fn drivers_in_turn(until: Int) -> List<Firefighter> {
+  List.filled_by(2, first => Firefighter {
+    qualifications: ["driver"],
+    shifts: List.filled_by(until / 2, n => hours(2 * n + first, 2 * n + first + 1)),
+  })
+}
+
+test "windows are found when many short flights outlast many crews" {
+  given = station_of([truck(1, 1, ["driver"])], drivers_in_turn(until: 400))
+  flights = List.filled(1000, Flight { standby: hours(0, 399), required: level(2, 0, 0) })
+  expect find_in_limited_memory(given, flights, :vehicle(1), hours(0, 400)) == [hours(399, 400)]
 }
