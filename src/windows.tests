@@ -84,3 +84,21 @@ test "windows are found when many short flights outlast many crews" {
   flights = List.filled(1000, Flight { standby: hours(0, 399), required: level(2, 0, 0) })
   expect find_in_limited_memory(given, flights, :vehicle(1), hours(0, 400)) == [hours(399, 400)]
 }
+
+test "windows take memory in proportion to the flights, however those overlap" (seed: u32) {
+  var rng = random.new(seed)
+  given = station_of([truck(1, 1, ["driver"])], drivers_in_turn(until: 400))
+
+  // The flights can spare the truck, need it, or are short even with it.
+  needed = each(0, 1, 2)
+  flights = List.filled_by(1000, _ => Flight {
+    standby: hours(1 + rng.below(199), 200 + rng.below(199)),
+    required: level(needed, 0, 0),
+  })
+
+  found = find_in_limited_memory(given, flights, :vehicle(1), hours(0, 400))
+  standby = flights.map(flight => flight.standby)
+  for n in 0..400 {
+    expect falls_in(found, hour(n)) == (needed == 0 or not falls_in(standby, hour(n)))
+  }
+}
