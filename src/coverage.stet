@@ -113,6 +113,32 @@ pub spec fn Finding.calls_covered(self, flights: [Flight], moment: Moment) -> Bo
     and every shortfall in @shortfalls { not is_during(moment, shortfall.period) }
 }
 
+// Unlike `assess`, this doesn't keep the shortfalls, which can far outnumber the flights.
+pub fn standby_of_short_flights(
+  station: Station,
+  flights: [Flight],
+  period: Period,
+) -> List<Period> {
+  claim every flight in flights {
+    if share_a_moment(flight.standby, period) and not result.has(flight.standby) {
+      every moment: Moment {
+        if is_during(moment, flight.standby) { is_covered(station, flights, flight, moment) }
+      }
+    }
+  }
+
+  spells = timeline.assign(station, flights, reach_of(flights, period))
+  var periods = List<Period>()
+  for flight in flights {
+    if not flight.standby.overlaps(period) { continue }
+    shortfalls = shortfalls_of(flight, spells)
+    prove hide_nothing(shortfalls, station, flights, flight)
+    if not shortfalls.is_empty() { periods.push(flight.standby) }
+  }
+
+  periods
+}
+
 // Returns `period`, stretched over the standby period of each flight that it overlaps.
 fn reach_of(flights: [Flight], period: Period) -> Period {
   claim every flight in flights {

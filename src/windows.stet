@@ -51,7 +51,7 @@ pub fn find(station: Station, flights: [Flight], spared: Resource, period: Perio
 
   period.without(
     times_needed(station, flights, spared, period)
-      + standby_of_short_flights(station, flights, period)
+      + coverage.standby_of_short_flights(station, flights, period)
       + times_absent(station, spared, period)
   )
 }
@@ -93,14 +93,17 @@ fn times_short(flights: [Flight], spells: [Spell]) -> List<Period> {
   proved require timeline.are_in_order(spells)
   claim every flight in flights { has_shortfalls_of(result, flight, spells) }
 
-  var periods = List<Period>()
+  // Thousands of flights can be short in the same spell, so a list would be mostly repeats.
+  var periods = Set<Period>()
   for done, flight in flights {
-    invariant every earlier in flights[..done] { has_shortfalls_of(periods, earlier, spells) }
+    invariant every earlier in flights[..done] {
+      has_shortfalls_of(periods.keys(), earlier, spells)
+    }
 
-    periods += coverage.shortfalls_of(flight, spells).map(shortfall => shortfall.period)
+    periods.extend(coverage.shortfalls_of(flight, spells).map(shortfall => shortfall.period))
   }
 
-  periods
+  periods.keys()
 }
 
 spec fn has_shortfalls_of(periods: [Period], flight: Flight, spells: [Spell]) -> Bool {
@@ -112,28 +115,6 @@ spec fn has_shortfalls_of(periods: [Period], flight: Flight, spells: [Spell]) ->
       }
     }
   }
-}
-
-fn standby_of_short_flights(station: Station, flights: [Flight], period: Period) -> List<Period> {
-  claim every flight in flights {
-    if share_a_moment(flight.standby, period) and not result.has(flight.standby) {
-      every moment: Moment {
-        if is_during(moment, flight.standby) { is_covered(station, flights, flight, moment) }
-      }
-    }
-  }
-
-  var periods = List<Period>()
-  findings = coverage.assess(station, flights, period)
-  for done, finding in findings {
-    invariant every earlier in findings[..done] {
-      earlier.shortfalls.is_empty() or periods.has(flights[earlier.position].standby)
-    }
-
-    if not finding.shortfalls.is_empty() { periods.push(flights[finding.position].standby) }
-  }
-
-  periods
 }
 
 fn times_absent(station: Station, spared: Resource, period: Period) -> List<Period> {
