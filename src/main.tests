@@ -424,6 +424,17 @@ test "a flight at the last minute of the calendar is reported like any other" {
   })
 }
 
+test "a report on the last moment that can be stored is refused" {
+  with_server(() => {
+    prompt = level_body(1, 1, 1).replace(`before":15`, `before":0`)
+    expect chief().put("/levels/1", prompt).status() == 200
+    last = `{"number":"AB 1","scheduled_at":"+020237-04-25T10:45:03.423488Z","category":1}`
+    _ = created(chief().post("/flights", last))
+    asked = "from=%2B020237-04-25T10:00:00Z&until=%2B020237-04-25T10:45:00Z"
+    expect chief().get("/coverage?{asked}").status() == 400
+  })
+}
+
 // ## Windows
 
 fn windows_of(path: Str, more: Str = "") -> List<Text> {
