@@ -435,6 +435,31 @@ test "a report on the last moment that can be stored is refused" {
   })
 }
 
+test "a report has the whole standby period in the years 0 to 9999, and is refused in others" (
+  moments: List<Moment>,
+) {
+  with_server(() => {
+    set_level(1, 1, 1, 1)
+    (first, end) = (Moment.from_seconds(-62_167_219_200), Moment.from_seconds(253_402_300_800))
+    for moment in moments + [first - 1us, first, end - 1us, end] {
+      path = "/coverage?from={moment}&until={moment + 1us}".replace("+", "%2B")
+
+      // Any other year is written with a sign.
+      if "{moment}".bytes[0] is '+' | '-' {
+        expect chief().get(path).status() == 400
+        continue
+      }
+
+      flight = json.object().put("number", "AB 1").put("scheduled_at", moment).put("category", 1)
+      id = created(chief().post("/flights", flight.finish()))
+      reply = chief().get(path)
+      expect reply.text_at("items.0.standby.starts_at") == "{moment - 15m}"
+      expect reply.text_at("items.0.standby.ends_at") == "{moment + 15m}"
+      expect chief().delete("/flights/{id}").status() == 204
+    }
+  })
+}
+
 // ## Windows
 
 fn windows_of(path: Str, more: Str = "") -> List<Text> {
