@@ -31,8 +31,19 @@ pub fn Span.period(self) -> Period {
 
 const max_days = 31
 
-// Refuses a period that's too long to plan in one request.
+// RFC 3339's years, 0 to 9999. A Moment goes further, but sums are clamped at the ends of its
+// range.
+const calendar = Period {
+  starts_at: Moment.from_seconds(-62_167_219_200),
+  ends_at: Moment.from_seconds(253_402_300_800),
+}
+
+// Refuses a period that's off the calendar, or too long to plan in one request.
 pub fn plannable(period: Period) -> Period {
+  if period.starts_at < calendar.starts_at or period.ends_at > calendar.ends_at {
+    fail error.bad_request("A period must be within the years 0 to 9999.")
+  }
+
   if period.duration() > 24h * max_days {
     fail error.bad_request("A period can be {max_days} days at most.", code: "too_long")
   }
