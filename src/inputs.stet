@@ -24,6 +24,10 @@ pub type Qualification = Text
 // The period that a report is about.
 pub data Span is http.Query { from: Moment, until: Moment }
 
+pub spec fn Span.names(self, period: Period) -> Bool {
+  period.starts_at == @from and period.ends_at == @until
+}
+
 pub fn Span.period(self) -> Period {
   if @until <= @from { fail error.bad_request("`until` must be after `from`.") }
   plannable(Period { starts_at: @from, ends_at: @until })

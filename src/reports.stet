@@ -24,11 +24,18 @@ data Assignment is Json { period: Flat<Period>, crews: List<Crew>, protection: P
 data Assignments is Json { items: List<Assignment> }
 
 fn list_assignments(_: SignedIn<Text>, request: http.Request, span: Span) -> Assignments {
+  claim if succeeds {
+    any airport.load(_, loaded) returned records {
+      span.names(loaded)
+        and result.items == assignments_of(records.station, records.flights(), loaded)
+    }
+  }
+
   asked = span.period()
   known = db.snapshot(tx => airport.load(edit tx, asked))
-  Assignments {
-    items: request.compute(() => assignments_of(known.station, known.flights(), asked)),
-  }
+  items = request.compute(() => assignments_of(known.station, known.flights(), asked))
+  prove items == assignments_of(known.station, known.flights(), asked)
+  Assignments { items }
 }
 
 fn assignments_of(station: Station, flights: [Flight], asked: Period) -> List<Assignment> {
@@ -68,10 +75,23 @@ data FlightReport is Json {
 data Coverage is Json { items: List<FlightReport> }
 
 fn list_coverage(_: SignedIn<Text>, request: http.Request, span: Span) -> Coverage {
+  claim if succeeds {
+    any airport.load(_, loaded) returned records {
+      span.names(loaded) and result.items == reports_of(records, loaded)
+    }
+  }
+
   Coverage { items: report_flights(request, span.period()) }
 }
 
 fn list_shortfalls(_: SignedIn<Text>, request: http.Request, span: Span) -> Coverage {
+  claim if succeeds {
+    any report_flights(_, asked) returned reports {
+      span.names(asked)
+        and every report in reports { result.items.has(report) != report.is_covered }
+    }
+  }
+
   Coverage { items: report_flights(request, span.period()).filter(report => not report.is_covered) }
 }
 

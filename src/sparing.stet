@@ -4,7 +4,8 @@ import json { Json }
 import server/db
 import server/http { SignedIn }
 import server/verbs { Verbs }
-import ./airport
+import ./airport { Airport }
+import ./choice { is_safe_to_book }
 import ./inputs { Span }
 import ./period { Period }
 import ./station { Resource }
@@ -42,9 +43,31 @@ fn list_firefighter_windows(
 }
 
 fn offer(request: http.Request, spared: Resource, asked: Period, job: Job) -> Offers {
+  claim if succeeds {
+    any airport.load(_, loaded) returned known {
+      loaded == asked and result.are_safe(known, spared)
+    }
+  }
+
   known = db.snapshot(tx => airport.load(edit tx, asked))
   if not known.station.has(spared) { fail error.not_found() }
 
-  found = request.compute(() => windows.find(known.station, known.flights(), spared, asked))
+  offers = request.compute(() => offers_of(known, spared, asked, job))
+  prove offers == offers_of(known, spared, asked, job)
+  prove offers.are_safe(known, spared)
+  offers
+}
+
+fn offers_of(known: Airport, spared: Resource, asked: Period, job: Job) -> Offers {
+  claim result.are_safe(known, spared)
+
+  found = windows.find(known.station, known.flights(), spared, asked)
   Offers { items: found.filter(window => window.duration() >= 1m * job.minutes) }
+}
+
+spec fn Offers.are_safe(self, known: Airport, spared: Resource) -> Bool {
+  opaque
+  every window in @items {
+    is_safe_to_book(known.station, known.flights(), spared, window)
+  }
 }
