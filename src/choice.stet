@@ -6,7 +6,7 @@ import ./crewing { Lineup }
 import ./period { Period }
 import ./rules {
   are_enough, can_stand_by, is_after_booking, is_at_least, is_during, is_on_duty, is_serviceable,
-  share_a_moment, is_ready, water_of, foam_of,
+  share_a_moment, is_ready, is_there, water_of, foam_of,
 }
 import ./station { Crew, Flight, Protection, ReadyFirefighter, ReadyVehicle, Resource, Station }
 
@@ -26,27 +26,30 @@ pub spec fn is_covered(
   can_stand_by(station, crews, moment) and are_enough(station, crews, flight)
 }
 
-// Once it's booked, each flight that it touches is covered throughout its standby period, and no
-// other flight loses its cover at any moment.
+// They're there to be spared. Once it's booked, each flight that it touches is covered throughout
+// its standby period, and no other flight loses its cover at any moment.
 pub spec fn is_safe_to_book(
   station: Station,
   flights: [Flight],
   spared: Resource,
   period: Period,
 ) -> Bool {
-  every booked: Station {
-    if is_after_booking(booked, station, spared, period) {
-      every flight in flights {
-        every moment: Moment {
-          if is_during(moment, flight.standby)
-              and (share_a_moment(period, flight.standby)
-                or is_covered(station, flights, flight, moment)) {
-            is_covered(booked, flights, flight, moment)
+  (every moment: Moment {
+    if is_during(moment, period) { is_there(station, spared, moment) }
+  })
+    and every booked: Station {
+      if is_after_booking(booked, station, spared, period) {
+        every flight in flights {
+          every moment: Moment {
+            if is_during(moment, flight.standby)
+                and (share_a_moment(period, flight.standby)
+                  or is_covered(station, flights, flight, moment)) {
+              is_covered(booked, flights, flight, moment)
+            }
           }
         }
       }
     }
-  }
 }
 
 pub spec fn lineups_at(station: Station, moment: Moment) -> [Lineup] {

@@ -111,7 +111,9 @@ proof fn takes_only_its_own(
 // Outside a booking, the crews are what they were without it.
 proof fn booking_is_safe(station: Station, flights: [Flight], spared: Resource, period: Period) {
   require every moment: Moment {
-    if is_during(moment, period) { stays_covered(station, flights, spared, moment) }
+    if is_during(moment, period) {
+      is_there(station, spared, moment) and stays_covered(station, flights, spared, moment)
+    }
   }
 
   require every flight in flights {
