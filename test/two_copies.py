@@ -1,0 +1,81 @@
+#!/usr/bin/env python3
+"""Races bookings through two copies of the built program that share one database."""
+import json
+import os
+import subprocess
+import time
+import urllib.error
+import urllib.request
+from concurrent.futures import ThreadPoolExecutor
+from datetime import datetime, timedelta
+
+TOKEN = "a token for both of the copies"
+PORTS = [int(os.environ["PORT"]), int(os.environ["PORT"]) + 1]
+HOURS = 200
+
+
+def call(method, path, body=None, port=PORTS[0]):
+    request = urllib.request.Request(
+        f"http://127.0.0.1:{port}{path}",
+        None if body is None else json.dumps(body).encode(),
+        {"authorization": f"Bearer {TOKEN}", "content-type": "application/json"},
+        method=method,
+    )
+    with urllib.request.urlopen(request, timeout=60) as reply:
+        return json.load(reply)
+
+
+def at(hours):
+    return (datetime(2027, 3, 1) + timedelta(hours=hours)).isoformat() + "Z"
+
+
+def wait_until_up(port):
+    for _ in range(300):
+        try:
+            return call("GET", "/levels", port=port)
+        except OSError:
+            time.sleep(0.1)
+    raise SystemExit("a server didn't start")
+
+
+def enter_airport():
+    """There's a flight every hour. Either truck will do for it, but each has its own driver."""
+    tanks = {"water_liters": 6000, "foam_liters": 400}
+    call("PUT", "/levels/5", {
+        "vehicles": 1, **tanks, "standby_minutes_before": 0, "standby_minutes_after": 15,
+    })
+    for make in ["panther", "striker"]:
+        call("POST", "/vehicles", {"call_sign": make, **tanks, "seats": [make]})
+        driver = call("POST", "/firefighters", {"name": make, "qualifications": [make]})
+        call("POST", f"/firefighters/{driver['id']}/shifts", {"starts_at": at(0), "ends_at": at(HOURS)})
+    call("POST", "/flights/import", {
+        "flights": [{"number": "AB 1", "scheduled_at": at(hour), "category": 5} for hour in range(HOURS)],
+    })
+
+
+def book(path, hour, port):
+    booking = {"starts_at": at(hour), "ends_at": at(hour + 1), "reason": "planned"}
+    try:
+        call("POST", f"{path}/bookings", booking, port)
+        return "booked"
+    except urllib.error.HTTPError as reply:
+        return json.load(reply).get("code", f"status {reply.code}")
+
+
+servers = [
+    subprocess.Popen([os.environ["PROGRAM"]], env={**os.environ, "ADMIN_TOKEN": TOKEN, "PORT": str(port)})
+    for port in PORTS
+]
+try:
+    for port in PORTS:
+        wait_until_up(port)
+    enter_airport()
+    with ThreadPoolExecutor(2) as pool:
+        for hour in range(HOURS):
+            answers = sorted(pool.map(book, ["/vehicles/1", "/firefighters/2"], [hour, hour], PORTS))
+            assert answers == ["booked", "no_window"], (hour, answers)
+    assert call("GET", f"/shortfalls?from={at(0)}&until={at(HOURS)}")["items"] == []
+finally:
+    for server in servers:
+        server.terminate()
+        server.wait()
