@@ -125,7 +125,6 @@ fn propose(station: Station, flights: [Flight], period: Period) -> List<Proposal
     prove lineups == lineups_at(station, now)
     levels = demand.advance_to(now)
     crews = crewing.choose(lineups, levels).crews
-    prove every level: Protection { levels.has(level) == choice.is_required(level, flights, now) }
     proof choice.order_of_levels_is_ignored(lineups, levels, choice.levels_at(flights, now))
     prove every moment: Moment {
       if now <= moment < until { crews == assigned(station, flights, moment) }

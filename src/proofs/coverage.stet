@@ -12,6 +12,7 @@ proof fn the_assigned_crews_will_do(
   if any finding in findings { finding.calls_covered(flights, moment) } {
     prove can_stand_by(station, assigned(station, flights, moment), moment)
   } else {
+    // No flight is called covered, so it's enough to crew nothing.
     prove can_stand_by(station, [], moment)
   }
 }
