@@ -1,18 +1,7 @@
 # Notes
 
 ## Open questions
-SPEC.md is silent on these. Each has the answer that the service goes by until the owner says otherwise.
-
-- **Who enters the flight schedule?** A fourth role, `scheduler`, or the chief.
-- **How long is a flight's standby period?** The chief enters it with each level, as minutes before and after the flight's time.
-- **Do flights that overlap add up?** No. One assignment of crews has to meet the level of each, as for one accident at a time.
-- **How long does a crew take to change trucks?** No time. A firefighter may be on one truck until 10:00 and another from 10:00.
-- **May a window touch a flight that is short anyway?** No, even if sparing the truck or firefighter makes it no worse.
-- **Is an empty schedule a quiet airport?** Yes. The service can't tell a day with no flights from one that hasn't been entered, and offers windows in both.
-- **How is a firefighter known?** By their record alone, since two people can share a name. So someone who is entered twice can count on two trucks, and a truck entered as "Crash 1" and "crash 1" counts twice. The alternative is to require a unique badge or fleet number.
-- **Do the tokens that a chief handed out end when that chief is removed?** No, so a dismissed chief who kept one can use it until it's replaced. The alternative signs those people out too.
-- **Does a booking need to be as long as 31 days?** It may be. But its check can't pause, and `/healthz` answers 503 while one has run for over a second. At 20 seconds it fails with 500, and isn't saved. That takes a large fleet with many kinds of crew (README.md, Speed). The alternative is a lower limit on bookings or vehicles.
-- **Should `/healthz` fail when the database is down?** No. It only says that the server is answering. The alternative lets a monitor see that no report can be had.
+None.
 
 ## What must always hold
 1. A truck counts only while it's serviceable and every seat has an on-duty firefighter who is qualified for it.
@@ -22,16 +11,29 @@ SPEC.md is silent on these. Each has the answer that the service goes by until t
 5. Windows that are each safe alone can't be booked so that together they leave a flight short.
 6. No shortfall is reported, and no window held back, when another choice of crews would have covered every flight.
 7. Only the chief sets the levels, and nobody else changes the records of another trade.
+8. Postings never change which flights are covered, their shortfalls, which bookings are accepted, or the windows offered without `max_moves`.
+9. When every flight on standby can be covered, no more people are moved than that takes, and every move is listed.
+10. No firefighter has two postings at once, even when requests arrive together.
 
 ## Other rules
-- When no assignment covers every flight on standby, the one that meets the most of their levels is used. Ties go to the most vehicles, then water, then foam. Each flight is compared with that one assignment.
+- A posting is in force during its period while the firefighter is on shift and unbooked, the vehicle is serviceable and unbooked, and they qualify for one of its seats. They're moved while it's in force and they ride another vehicle. Riding nothing isn't a move, and anyone with no posting in force may ride anything.
+- Of the assignments that cover every flight on standby, the one that moves the fewest people is used. Ties go to the most vehicles, then water, then foam, and then to the most people riding the vehicle that they're posted to.
+- When no assignment covers every flight on standby, protection comes first. It's that of the assignment that meets the most of their levels, with ties going to the most vehicles, then water, then foam. Of those that give exactly that, the one with the fewest moves is used, and then the one with the most people on their own vehicle. Each flight is compared with that one assignment.
+- A flight's shortfalls are divided where the crews would change if nobody were posted, so their edges needn't be those of the spells in `/assignments`.
+- A request to post several people gets 404 if any of them is unknown, else `not_qualified` if any is, else `already_posted`. The message gives the name and id of the first such person in the list. Changing a posting's times doesn't check qualifications again.
+- Changing trucks takes no time. A firefighter may be on one until 10:00 and another from 10:00.
+- Flights that overlap don't add up. One assignment of crews has to meet the level of each.
+- A window never touches a flight that is short anyway. A day with no flights entered counts as quiet, and has windows.
+- A firefighter is known by their record alone, so someone who is entered twice counts twice. So does a truck that's entered as "Crash 1" and "crash 1".
+- The tokens that a chief handed out still work after that chief is removed.
+- `/healthz` only says that the server is answering, even if the database is down. It answers 503 while a booking's check has run for over a second. At 20 seconds that booking fails with 500, and isn't saved.
 - Outages, shifts, flights and levels are facts, so a change to one is saved even if it leaves a flight short. A booking that it makes unsafe stands until someone cancels it, and the flight shows as a shortfall.
 - A booking is of one vehicle or one firefighter, for up to 31 days. It can't be edited. Work that overruns is recorded as an outage.
 - A window is only offered while the vehicle is serviceable or the firefighter is on shift, and isn't already booked.
 - A firefighter's shifts can't overlap. Sickness is recorded by shortening or removing a shift.
 - A flight is refused until its category has a level. A level can't be removed, and a higher category isn't forced to require more than a lower one.
 - A flight is known by its number and time. An import adds flights and updates their categories, all or nothing, and never removes or moves one.
-- No history is kept. A change to a level, a tank or a qualification applies to past times too, and removing a vehicle or a firefighter removes their outages, shifts and bookings. Past times can be reported on and booked like any others.
+- No history is kept. A change to a level, a tank or a qualification applies to past times too, and removing a vehicle or a firefighter removes their outages, shifts, bookings and postings. Past times can be reported on and booked like any others.
 - A report or a booking has to lie within the years 0 to 9999, in UTC.
 - A qualification is 1 to 40 lower-case letters, digits or hyphens. Call signs are unique.
 - Sizes: 20 vehicles, of 1 to 8 seats; 50 qualifications for a firefighter; 10,000 flights in an import; categories 1 to 99; up to 100 vehicles in a level; up to 1,000,000 whole liters; and standby of up to a day on each side, with at least a minute after.
