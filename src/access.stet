@@ -131,6 +131,12 @@ Shifts is tables.Shared { name = "shift" }
 pub fn shifts() -> Rows<Shifts> { Shifts.rows().read_only() }
 pub fn shifts_for(_: WatchOfficer) -> Writable<Shifts, Everyone> { Shifts.rows() }
 
+pub type Postings {}
+Postings is tables.Shared { name = "posting" }
+
+pub fn postings() -> Rows<Postings> { Postings.rows().read_only() }
+pub fn postings_for(_: WatchOfficer) -> Writable<Postings, Everyone> { Postings.rows() }
+
 pub type Flights {}
 Flights is tables.Shared { name = "flight" }
 

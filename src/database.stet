@@ -108,5 +108,22 @@ pub Migrations is db.Schema {
         create index on booking (ends_at)
         """,
     ),
+    db.step(
+      "create_posting",
+      """
+        create table posting (
+          id bigserial primary key,
+          vehicle_id bigint not null references vehicle on delete cascade,
+          firefighter_id bigint not null references firefighter on delete cascade,
+          starts_at timestamptz not null,
+          ends_at timestamptz not null check (starts_at < ends_at),
+          constraint one_posting_at_a_time exclude using gist (
+            int8range(firefighter_id, firefighter_id, '[]') with &&,
+            tstzrange(starts_at, ends_at) with &&));
+        create index on posting (vehicle_id);
+        create index on posting (firefighter_id);
+        create index on posting (ends_at)
+        """,
+    ),
   ]
 }

@@ -18,6 +18,7 @@ import ./database
 import ./fleet
 import ./levels
 import ./outages
+import ./postings
 import ./reports
 import ./roster
 import ./schedule
@@ -44,6 +45,7 @@ fn add_routes(edit router: http.Router<Text>) {
   fleet.add_routes(edit router)
   outages.add_routes(edit router)
   roster.add_routes(edit router)
+  postings.add_routes(edit router)
   schedule.add_routes(edit router)
   bookings.add_routes(edit router)
 
@@ -83,7 +85,7 @@ fn main() {
         port,
         http_config,
         request => access.sign_in(request, admin_token),
-        http.json_errors,
+        postings.error_response,
         add_routes,
       )
     }

@@ -2,6 +2,7 @@
 import json
 import keys { FakeKeys }
 import random
+import sql
 import tasks
 import server/access_test { Customer }
 import server/db { Schema }
@@ -600,6 +601,145 @@ test "a booking outlasts a restart, and a later breakdown shows as a shortfall" 
   })
 }
 
+// ## Postings
+
+fn post_crew(client: TestClient, vehicle: Int, crew: List<Int>, from: Str, until: Str) -> Reply {
+  body =
+    json.object().put("firefighter_ids", crew).put("starts_at", at(from)).put("ends_at", at(until))
+  client.post("/vehicles/{vehicle}/postings", body.finish())
+}
+
+// These are the ids in `open_posted_station`.
+const crash_1 = 1
+const crash_2 = 2
+const reserve = 3
+const ada = 1
+const ben = 2
+const cal = 3
+const dee = 4
+const eve = 5
+
+// Ada and Ben are posted to Crash 1, and Cal and Dee to Crash 2. The flight at 09:00 takes one
+// vehicle, and the one at 10:00 takes two.
+fn open_posted_station() {
+  set_level(5, 1, 5000, 300)
+  set_level(7, 2, 12_000, 700)
+  set_level(9, 3, 24_000, 1400)
+  _ = add_vehicle("Crash 1", 9000, 600, ["driver", "turret"])
+  _ = add_vehicle("Crash 2", 6000, 400, ["driver", "turret"])
+  _ = add_vehicle("Reserve", 12_000, 800, ["driver", "turret"])
+  for id in [
+    add_firefighter("Ada", ["driver"]),
+    add_firefighter("Ben", ["turret"]),
+    add_firefighter("Cal", ["driver"]),
+    add_firefighter("Dee", ["driver", "turret"]),
+    add_firefighter("Eve", ["turret"]),
+  ] {
+    _ = created(post_shift(chief(), id, "06:00", "18:00"))
+  }
+
+  expect post_crew(chief(), crash_1, [ada, ben], "06:00", "18:00").status() == 201
+  expect post_crew(chief(), crash_2, [cal, dee], "06:00", "18:00").status() == 201
+  _ = (add_flight("AB 5", "09:00", 5), add_flight("AB 7", "10:00", 7))
+}
+
+// This field of each of a list's items.
+fn ints_in(reply: Reply, field: Str) -> List<Int> {
+  List.filled_by(reply.int_at("items.size"), n => reply.int_at("items.{n}.{field}"))
+}
+
+fn everyone_posted() -> List<Int> { ints_in(chief().get("/postings"), "firefighter_id") }
+
+fn expect_refusal(reply: Reply, code: Str, name: Str) {
+  expect reply.status() == 409 and reply.text_at("code") == code
+  expect reply.text_at("error").starts_with(name)
+}
+
+test "a crew is posted all or none, and their postings may meet but not overlap" {
+  with_server(() => {
+    open_posted_station()
+    officer = hire("olga", :watch_officer)
+    early = post_crew(officer, reserve, [eve, ada], "17:00", "19:00")
+    expect_refusal(early, "already_posted", "Ada (firefighter 1) is already posted in that period.")
+    expect everyone_posted() == [ada, ben, cal, dee]
+
+    saved = post_crew(officer, reserve, [eve, ada], "18:00", "19:00")
+    expect saved.status() == 201 and ints_in(saved, "firefighter_id") == [eve, ada]
+    id = saved.int_at("items.1.id")
+    expect saved.json_at("items.1")
+      == json.object()
+        .put("id", id)
+        .put("vehicle_id", reserve)
+        .put("firefighter_id", ada)
+        .put("starts_at", at("18:00"))
+        .put("ends_at", at("19:00"))
+        .finish()
+    expect officer.get("/postings?from={at("18:00")}").json_at("items") == saved.json_at("items")
+
+    sooner = json.object().put("starts_at", at("17:59")).finish()
+    expect_refusal(officer.patch("/postings/{id}", sooner), "already_posted", "Ada")
+    expect officer.patch("/postings/{id}", ending("18:00")).status() == 400
+    expect officer.patch("/postings/{id}", `{"vehicle_id":1}`).status() == 400
+    expect officer.patch("/postings/{id}", `{"ends_at":"2099-01-01T00:00:00Z"}`).status() == 200
+    expect ints_in(officer.get("/postings?from=2098-01-01T00:00:00Z"), "id") == [id]
+    expect officer.delete("/postings/{id}").status() == 204
+    expect officer.delete("/postings/{id}").status() == 404
+    expect officer.patch("/postings/{id}", sooner).status() == 404
+  })
+}
+
+test "a posting needs a watch officer, a period, and people who are known and qualified" {
+  with_server(() => {
+    open_posted_station()
+    (mechanic, flo) = (hire("mo", :mechanic), add_firefighter("Flo", ["hose"]))
+    unqualified = post_crew(chief(), reserve, [ada, flo], "17:00", "19:00")
+    expect_refusal(unqualified, "not_qualified", "Flo")
+    expect post_crew(chief(), 99, [eve], "18:00", "19:00").status() == 404
+    expect post_crew(chief(), reserve, [eve, flo, 99], "18:00", "19:00").status() == 404
+    expect post_crew(chief(), reserve, [], "18:00", "19:00").status() == 400
+    expect post_crew(chief(), reserve, [eve, eve], "18:00", "19:00").status() == 400
+    expect post_crew(chief(), reserve, [eve], "18:00", "18:00").status() == 400
+    expect post_crew(mechanic, reserve, [eve], "18:00", "19:00").status() == 403
+    expect ints_in(mechanic.get("/postings"), "firefighter_id") == [ada, ben, cal, dee]
+  })
+}
+
+test "up to 100 people are posted at a time, however few seats there are" {
+  with_server(() => {
+    vehicle = add_vehicle("Crash 1", 1, 1, ["driver"])
+    crew = List.filled_by(101, n => add_firefighter("Driver {n}", ["driver"]))
+    expect post_crew(chief(), vehicle, crew, "06:00", "18:00").status() == 400
+    expect post_crew(chief(), vehicle, crew[1..], "06:00", "18:00").int_at("items.size") == 100
+  })
+}
+
+test "of two postings at once only one is taken, and each goes with its vehicle or firefighter" {
+  with_server(() => {
+    open_posted_station()
+    replies = simulate(only: [], () => {
+      tasks.map([crash_1, reserve], vehicle => post_crew(chief(), vehicle, [eve], "08:00", "09:00"))
+    }).sorted_by(reply => reply.status())
+
+    expect replies[0].status() == 201
+    expect_refusal(replies[1], "already_posted", "Eve")
+
+    expect chief().delete("/vehicles/{crash_2}").status() == 204
+    expect chief().delete("/firefighters/{eve}").status() == 204
+    expect everyone_posted() == [ada, ben]
+  })
+}
+
+test "a database from before postings keeps its records" {
+  inserts: Sql = """
+    insert into vehicle values (1, 'Crash 1', 6000, 400, array['driver']);
+    insert into firefighter values (1, 'Ada', array['driver'])
+    """
+  test_db.run(main, database.Migrations.steps[..10], inserts: [inserts], () => {
+    expect chief().get("/firefighters").text_at("items.0.name") == "Ada"
+    expect post_crew(chief(), crash_1, [ada], "06:00", "18:00").status() == 201
+  })
+}
+
 // ## Drawn airports
 
 test "a drawn airport's reports agree with the model" (seed: u32) {
@@ -663,6 +803,8 @@ fn set_up_staff(name: Str) -> Customer {
   vehicle = add_vehicle("{name} crash", 6000, 400, ["driver"])
   firefighter = add_firefighter("{name} driver", ["driver"])
   _ = created(post_shift(officer, firefighter, "06:00", "18:00"))
+  relief = add_firefighter("{name} relief", ["driver"])
+  expect post_crew(officer, vehicle, [firefighter, relief], "06:00", "18:00").status() == 201
   _ = created(post_outage(mechanic, vehicle, "17:00"))
   _ = created(scheduler.post("/flights", flight_body("{name} 1", "10:00", 7)))
   expect import_flights([flight_body("{name} 2", "11:00", 7)]).status() == 200
@@ -688,6 +830,7 @@ fn set_up_staff(name: Str) -> Customer {
       ([officer, scheduler], "select * from booking where vehicle_id is not null"),
       ([mechanic, scheduler], "select firefighter::text from firefighter"),
       ([mechanic, scheduler], "select * from shift"),
+      ([mechanic, scheduler], "select * from posting"),
       ([mechanic, scheduler], "select * from booking where firefighter_id is not null"),
       ([officer, mechanic], "select * from flight"),
     ],
