@@ -3,9 +3,11 @@
 // Filling the largest vehicle first isn't enough: two small ones may carry more, and the only
 // driver may be sitting at a turret. So this searches the sets of vehicles, and for each one
 // matches firefighters to seats.
+part reseating
+
 import ./choice { preferred }
 import ./rules { is_at_least }
-import ./station { Crew, Protection, ReadyFirefighter, ReadyVehicle }
+import ./station { Crew, Posting, Protection, ReadyFirefighter, ReadyVehicle }
 
 pub data Lineup { crews: List<Crew>, protection: Protection }
 
@@ -151,7 +153,11 @@ fn Search.is_matched(self, lineups: [Lineup], protection: Protection) -> Bool {
 
 // Adding some of `candidates` to `seating` can't give more than this.
 fn Search.upper_bound(self, seating: Seating, candidates: [Size]) -> Protection {
-  room = min(@most_trucks - seating.trucks.size, candidates.size)
+  @with_largest(seating, candidates, min(@most_trucks - seating.trucks.size, candidates.size))
+}
+
+// What `seating` would provide with `room` more trucks, if they had the candidates' largest tanks.
+fn Search.with_largest(self, seating: Seating, candidates: [Size], room: Int) -> Protection {
   water = candidates.map(truck => @trucks[truck].vehicle.water_liters).sorted()
   foam = candidates.map(truck => @trucks[truck].vehicle.foam_liters).sorted()
   Protection {
@@ -163,9 +169,7 @@ fn Search.upper_bound(self, seating: Seating, candidates: [Size]) -> Protection 
 
 // Returns none if the truck can't be crewed as well as the others, however people are moved.
 fn Search.with_truck(self, seating: Seating, truck: Size) -> Seating? {
-  // A match that fails is the slow kind, so first see whether there are enough people at all.
-  if seating.trucks.size == @most_trucks { return none }
-  if seating.posts.count(post => post is none) < @trucks[truck].qualified.size { return none }
+  if not @has_people_for(seating, truck) { return none }
 
   var posts = copy seating.posts
   for seat in 0..@trucks[truck].qualified.size {
@@ -173,6 +177,17 @@ fn Search.with_truck(self, seating: Seating, truck: Size) -> Seating? {
     if not @fill(Post { truck, seat }, edit posts, edit asked) { return none }
   }
 
+  @seated(seating, truck, posts)
+}
+
+// A match that fails is the slow kind, so first see whether there are enough people at all.
+fn Search.has_people_for(self, seating: Seating, truck: Size) -> Bool {
+  seating.trucks.size != @most_trucks
+    and seating.posts.count(post => post is none) >= @trucks[truck].qualified.size
+}
+
+// Returns `seating` with one more truck, whose crew is in `posts`.
+fn Search.seated(self, seating: Seating, truck: Size, take posts: List<Post?>) -> Seating {
   vehicle = @trucks[truck].vehicle
   Seating {
     posts,

@@ -2,7 +2,7 @@
 // SPEC.md, and call none of the planner's code.
 import random
 import ./period { Period }
-import ./station { Firefighter, Flight, Protection, Resource, Station, Vehicle }
+import ./station { Crew, Firefighter, Flight, Posting, Protection, Resource, Station, Vehicle }
 
 pub fn hour(n: Int) -> Moment { Moment.from_seconds(n * 3600) }
 
@@ -71,6 +71,24 @@ pub fn random_flights(edit rng: random.Rng) -> List<Flight> {
     standby: random_period(edit rng),
     required: level(rng.below(3), rng.below(6), rng.below(6)),
   })
+}
+
+// Most people are posted, and may change vehicles once. Some can take none of their vehicle's
+// seats.
+pub fn random_postings(given: Station, edit rng: random.Rng) -> List<Posting> {
+  var postings = List<Posting>()
+  for firefighter_id in given.firefighters.keys() {
+    change = 1 + rng.below(11)
+    for period in [hours(0, change), hours(change, 12)] {
+      vehicle_id = rng.choice(given.vehicles.keys()) else return []
+      if rng.below(4) > 0 {
+        postings.push(Posting { vehicle_id, firefighter_id, period })
+      }
+    }
+  }
+
+  rng.shuffle(edit postings)
+  postings
 }
 
 // The largest fleet allowed, with too few people for it. Some qualifications are scarce, some
@@ -195,6 +213,87 @@ pub fn is_present(given: Station, spared: Resource, at: Moment) -> Bool {
 pub fn resources_of(given: Station) -> List<Resource> {
   given.vehicles.keys().map(id => Resource.vehicle(id))
     + given.firefighters.keys().map(id => Resource.firefighter(id))
+}
+
+// ## A model of postings
+
+// The vehicle of their posting that's in force, if they have one.
+fn home_of(given: Station, postings: [Posting], id: Int, at: Moment) -> Int? {
+  posting = try postings.first_where(one => one.firefighter_id == id and falls_in([one.period], at))
+  is_in_force = is_present(given, :firefighter(id), at)
+    and is_present(given, :vehicle(posting.vehicle_id), at)
+    and given.firefighters[id].qualifications.any(
+      skill => given.vehicles[posting.vehicle_id].seats.has(skill)
+    )
+  if is_in_force { posting.vehicle_id } else { none }
+}
+
+// All that the choice between assignments goes by.
+pub data Score { moved: Int = 0, has: Protection = Protection {}, at_home: Int = 0 }
+
+fn Score.with_rider(self, home: Int?, vehicle_id: Int) -> Score {
+  if home is none { return self }
+  if home == vehicle_id {
+    Score { ..self, at_home: @at_home + 1 }
+  } else {
+    Score { ..self, moved: @moved + 1 }
+  }
+}
+
+fn Score.with_vehicle(self, vehicle: Vehicle) -> Score {
+  has = level(
+    @has.vehicles + 1,
+    @has.water_liters + vehicle.water_liters,
+    @has.foam_liters + vehicle.foam_liters,
+  )
+  Score { ..self, has }
+}
+
+pub fn score_of(given: Station, postings: [Posting], crews: [Crew], at: Moment) -> Score {
+  var score = Score {}
+  for crew in crews {
+    score = score.with_vehicle(given.vehicles[crew.vehicle_id])
+    for id in crew.firefighter_ids {
+      score = score.with_rider(home_of(given, postings, id, at), crew.vehicle_id)
+    }
+  }
+
+  score
+}
+
+// Tries each vehicle both idle and crewed, with everyone in each of its seats.
+pub fn possible_scores(given: Station, postings: [Posting], at: Moment) -> List<Score> {
+  people = given.firefighters.keys().filter(id => is_present(given, :firefighter(id), at))
+  homes = people.map(id => home_of(given, postings, id, at))
+
+  // Beside each score is a bit for each person who has a seat.
+  var reached = Set.of([(0, Score {})])
+  for vehicle_id, vehicle in given.vehicles {
+    if falls_in(vehicle.away, at) { continue }
+    var crewed = reached.map(((seated, score)) => (seated, score.with_vehicle(vehicle)))
+    for seat in vehicle.seats {
+      var filled = Set<(Int, Score)>()
+      for n, id in people {
+        if not given.firefighters[id].qualifications.has(seat) { continue }
+        for (seated, score) in crewed {
+          if (seated >> n) % 2 == 1 { continue }
+          filled.add((seated + (1 << n), score.with_rider(homes[n], vehicle_id)))
+        }
+      }
+
+      crewed = filled.keys()
+    }
+
+    reached.extend(crewed)
+  }
+
+  Set.of(reached.map(((_, score)) => score)).keys()
+}
+
+pub fn best_of(scores: [Score]) -> Score? {
+  scores.max_by(score => {
+    (-score.moved, score.has.vehicles, score.has.water_liters, score.has.foam_liters, score.at_home)
+  })
 }
 
 // ## A model for large fleets

@@ -1,6 +1,7 @@
 // The station's vehicles and firefighters, and the flights that they protect, as the planner sees
 // them.
 import json { Json }
+import sql { Row }
 import ./choice { firefighters_at, vehicles_at }
 import ./inputs { Liters }
 import ./period { Period, edges_of, has_edges_of }
@@ -28,6 +29,8 @@ pub data Station {
 // on duty. Neither has any times, so a booking can't affect the crews outside its own period.
 pub data ReadyVehicle { id: Int, water_liters: Liters, foam_liters: Liters, seats: List<Text> }
 pub data ReadyFirefighter { id: Int, qualifications: List<Text> }
+
+pub data Posting is Row { vehicle_id: Int, firefighter_id: Int, period: Period }
 
 // One vehicle or one firefighter, by id.
 pub type Resource = vehicle(Int) | firefighter(Int)
@@ -86,6 +89,19 @@ pub fn Station.ready_firefighters(self, at: Moment) -> List<ReadyFirefighter> {
     if not firefighter.is_available(at) { return none }
     some(ReadyFirefighter { id, qualifications: firefighter.qualifications })
   })
+}
+
+pub fn Station.postings_in_force(self, postings: [Posting], at: Moment) -> List<Posting> {
+  postings.filter(posting => @is_in_force(posting, at))
+}
+
+fn Station.is_in_force(self, posting: Posting, at: Moment) -> Bool {
+  posting.period.has(at)
+    and @vehicles.get(posting.vehicle_id) is some(vehicle)
+    and @firefighters.get(posting.firefighter_id) is some(firefighter)
+    and vehicle.is_available(at)
+    and firefighter.is_available(at)
+    and vehicle.seats.any(seat => firefighter.qualifications.has(seat))
 }
 
 // Returns every moment at which a vehicle or a firefighter may come or go, in no order.
