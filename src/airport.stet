@@ -6,12 +6,13 @@ import ./access
 import ./inputs { Liters }
 import ./levels { Level }
 import ./period { Period }
-import ./station { Firefighter, Flight, Protection, Station, Vehicle }
+import ./station { Firefighter, Flight, Posting, Protection, Station, Vehicle }
 
 pub data Listing is Json, Row { id: Int, number: Text, scheduled_at: Moment, category: Int }
 pub data Scheduled { listing: Listing, flight: Flight }
 
-pub data Airport { station: Station, schedule: List<Scheduled> }
+// The postings are apart from the station, so that what mustn't depend on them isn't given them.
+pub data Airport { station: Station, postings: List<Posting>, schedule: List<Scheduled> }
 
 pub fn Airport.flights(self) -> List<Flight> { @schedule.map(scheduled => scheduled.flight) }
 
@@ -40,6 +41,11 @@ pub fn load(edit tx: Tx, period: Period) -> Airport {
       firefighters: load_firefighters(edit tx, horizon),
       levels: by_category.map((_, level) => required_by(level)),
     },
+    postings: tx.all<Posting>("""
+      select * from {access.postings()}
+      where starts_at < {horizon.ends_at} and ends_at > {horizon.starts_at}
+      order by id
+      """),
     schedule: listings.map(listing => Scheduled {
       listing,
       flight: flight_at(listing.scheduled_at, by_category[listing.category]),

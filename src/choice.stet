@@ -1,28 +1,65 @@
 // Which crews are assigned at a moment, in the terms that claims use. None of this runs. It takes
-// the search's lineups as they come, and calls no other code.
+// the searches' answers as they come, and calls no other code.
 part proofs/choice
 
 import ./crewing { Lineup }
 import ./period { Period }
 import ./rules {
   are_enough, can_stand_by, is_after_booking, is_at_least, is_during, is_on_duty, is_serviceable,
-  share_a_moment, is_ready, is_there, water_of, foam_of,
+  share_a_moment, is_ready, is_there, water_of, foam_of, is_in_force, is_move, protect_alike,
 }
-import ./station { Crew, Flight, Protection, ReadyFirefighter, ReadyVehicle, Resource, Station }
+import ./station {
+  Crew, Flight, Move, Posting, Protection, ReadyFirefighter, ReadyVehicle, Resource, Station,
+}
 
 // There's one assignment for each moment, whatever period or flight is asked about.
-pub spec fn assigned(station: Station, flights: [Flight], moment: Moment) -> [Crew] {
-  preferred(lineups_at(station, moment), levels_at(flights, moment))
+pub spec fn assigned(
+  station: Station,
+  postings: [Posting],
+  flights: [Flight],
+  moment: Moment,
+) -> [Crew] {
+  claim if postings.is_empty() { result == unposted(station, flights, moment) }
+
+  crews_among(
+    vehicles_at(station, moment),
+    firefighters_at(station, moment),
+    lineups_at(station, moment),
+    postings_at(station, postings, moment),
+    levels_at(flights, moment),
+  )
 }
 
-// The assigned crews keep the rules, and are enough for this flight.
+// The crews that would be assigned if nobody were posted.
+pub spec fn unposted(station: Station, flights: [Flight], moment: Moment) -> [Crew] {
+  preferred(lineups_at(station, moment), levels_at(flights, moment)).crews
+}
+
+// These crews cover the same flights as the unposted ones, and leave the rest short by as much.
+pub spec fn keep_cover(crews: [Crew], station: Station, flights: [Flight], moment: Moment) -> Bool {
+  every flight in flights {
+    if is_during(moment, flight.standby) {
+      protect_alike(station, crews, unposted(station, flights, moment), flight.required)
+    }
+  }
+}
+
+// Each move is listed once, in order of firefighter.
+pub spec fn are_moves_of(moves: [Move], in_force: [Posting], crews: [Crew]) -> Bool {
+  (every move: Move { moves.has(move) == is_move(move, in_force, crews) })
+    and moves.all_distinct(move => move)
+    and every i in 1..moves.size { moves[i - 1].firefighter_id <= moves[i].firefighter_id }
+}
+
+// The unposted crews keep the rules, and are enough for this flight. Then so are those that
+// `timeline.assign` gives for any postings, since they `keep_cover`.
 pub spec fn is_covered(
   station: Station,
   flights: [Flight],
   flight: Flight,
   moment: Moment,
 ) -> Bool {
-  crews = assigned(station, flights, moment)
+  crews = unposted(station, flights, moment)
   can_stand_by(station, crews, moment) and are_enough(station, crews, flight)
 }
 
@@ -63,6 +100,55 @@ fn searched(
   levels: [Protection],
 ) -> List<Lineup>? {
   crewing.best_lineups(vehicles, firefighters, levels)
+}
+
+pub spec fn crews_among(
+  vehicles: [ReadyVehicle],
+  firefighters: [ReadyFirefighter],
+  lineups: [Lineup],
+  in_force: [Posting],
+  levels: [Protection],
+) -> [Crew] {
+  best = preferred(lineups, levels)
+  if in_force.is_empty() { return best.crews }
+  reseated(vehicles, firefighters, lineups, in_force, goal_of(best.protection, levels))
+}
+
+// Posted crews have to meet every level, or else give what the best lineup does.
+pub spec fn goal_of(best: Protection, levels: [Protection]) -> Protection {
+  if every level in levels { is_at_least(best, level) } { highest_of(levels) } else { best }
+}
+
+pub spec fn highest_of(levels: [Protection]) -> Protection {
+  Protection {
+    vehicles: levels.map(level => level.vehicles).max() else 0,
+    water_liters: levels.map(level => level.water_liters).max() else 0,
+    foam_liters: levels.map(level => level.foam_liters).max() else 0,
+  }
+}
+
+pub spec fn reseated(
+  vehicles: [ReadyVehicle],
+  firefighters: [ReadyFirefighter],
+  lineups: [Lineup],
+  in_force: [Posting],
+  goal: Protection,
+) -> [Crew] {
+  searched_with_postings(vehicles, firefighters, lineups, in_force, goal) else []
+}
+
+fn searched_with_postings(
+  vehicles: [ReadyVehicle],
+  firefighters: [ReadyFirefighter],
+  lineups: [Lineup],
+  in_force: [Posting],
+  goal: Protection,
+) -> List<Crew>? {
+  crewing.least_moved(vehicles, firefighters, lineups, in_force, goal)
+}
+
+pub spec fn postings_at(station: Station, postings: [Posting], moment: Moment) -> [Posting] {
+  postings.filter(posting => is_in_force(station, posting, moment))
 }
 
 pub spec fn vehicles_at(station: Station, moment: Moment) -> [ReadyVehicle] {
@@ -109,12 +195,12 @@ pub spec fn levels_at(flights: [Flight], moment: Moment) -> [Protection] {
   }
 }
 
-// The crews of the first lineup that no other outranks.
-pub spec fn preferred(lineups: [Lineup], levels: [Protection]) -> [Crew] {
+// The first lineup that no other outranks.
+pub spec fn preferred(lineups: [Lineup], levels: [Protection]) -> Lineup {
   if lineups.find_where(lineup => is_unbeaten(lineup, lineups, levels)) is some(best) {
-    lineups[best].crews
+    lineups[best]
   } else {
-    []
+    Lineup { crews: [], protection: Protection {} }
   }
 }
 

@@ -1,7 +1,7 @@
 // Compares the assigned crews with each flight.
 part proofs/coverage
 
-import ./choice { assigned, is_covered }
+import ./choice { is_covered, unposted }
 import ./period { Period }
 import ./rules { are_enough, can_stand_by, is_at_least, is_during, is_total_of, share_a_moment }
 import ./station { Crew, Flight, Protection, Station }
@@ -33,7 +33,7 @@ pub fn assess(station: Station, flights: [Flight], period: Period) -> List<Findi
     the_assigned_crews_will_do(result, station, flights, moment)
   }
 
-  spells = timeline.assign(station, flights, reach_of(flights, period))
+  spells = timeline.assign(station, [], flights, reach_of(flights, period))
   var findings = List<Finding>()
   for position, flight in flights {
     if not flight.standby.overlaps(period) { continue }
@@ -74,7 +74,7 @@ pub spec fn Shortfall.is_real(self, station: Station, flights: [Flight], flight:
   not is_at_least(@provided, flight.required) and every moment: Moment {
     if is_during(moment, @period) {
       is_during(moment, flight.standby)
-        and is_total_of(@provided, station, assigned(station, flights, moment))
+        and is_total_of(@provided, station, unposted(station, flights, moment))
     }
   }
 }
@@ -127,7 +127,7 @@ pub fn standby_of_short_flights(
     }
   }
 
-  spells = timeline.assign(station, flights, reach_of(flights, period))
+  spells = timeline.assign(station, [], flights, reach_of(flights, period))
   var periods = List<Period>()
   for flight in flights {
     if not flight.standby.overlaps(period) { continue }

@@ -28,7 +28,7 @@ pub fn best_lineups(
 // Returns the lineup that meets the most of `levels`, and of those the one with the most vehicles,
 // then water, then foam.
 pub fn choose(lineups: [Lineup], levels: [Protection]) -> read Lineup {
-  claim result.crews == preferred(lineups, levels)
+  claim result == preferred(lineups, levels)
 
   // No level goes unmet if some lineup would have met them all.
   claim if any lineup in lineups {

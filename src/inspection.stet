@@ -1,6 +1,8 @@
 // Checks an assignment of crews against the rules, so that nothing has to trust the search.
 import ./period { Period }
-import ./rules { can_stand_by, counts_each_once, is_during, is_on_duty, is_ready, is_total_of }
+import ./rules {
+  can_stand_by, counts_each_once, is_during, is_on_duty, is_ready, is_total_of, protect_alike,
+}
 import ./station { Crew, Firefighter, Protection, Station }
 
 // Returns what `crews` provide, or none if they break a rule at any moment of `period`.
@@ -13,6 +15,28 @@ pub fn inspect(station: Station, crews: [Crew], period: Period) -> Protection? {
 
   if not has_no_repeats(crews) { return none }
   if not crews.all(crew => stays_ready(station, crew, period)) { return none }
+  total_of(station, crews)
+}
+
+// Whether `crews` meet the same levels as `unposted`, and miss the others by just as much.
+pub fn gives_same_cover(
+  station: Station,
+  crews: [Crew],
+  unposted: [Crew],
+  levels: [Protection],
+) -> Bool {
+  claim if result {
+    every level in levels { protect_alike(station, crews, unposted, level) }
+  }
+
+  if crews == unposted { return true }
+  has = total_of(station, crews) else return false
+  had = total_of(station, unposted) else return false
+  has == had or levels.all(level => has.meets(level) and had.meets(level))
+}
+
+fn total_of(station: Station, crews: [Crew]) -> Protection? {
+  claim if result is some(protection) { is_total_of(protection, station, crews) }
 
   var protection = Protection {}
   for crew in crews {

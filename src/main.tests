@@ -12,6 +12,8 @@ import server/test_db
 import server/two_worlds
 import ./audit
 import ./logbook
+import ./samples
+import ./station { Crew }
 
 with scenarios
 
@@ -737,6 +739,97 @@ test "a database from before postings keeps its records" {
   test_db.run(main, database.Migrations.steps[..10], inserts: [inserts], () => {
     expect chief().get("/firefighters").text_at("items.0.name") == "Ada"
     expect post_crew(chief(), crash_1, [ada], "06:00", "18:00").status() == 201
+  })
+}
+
+// Each spell of the shift, with the initials of each vehicle's crew, as in "06:00-18:00 1:AB 2:CD".
+fn crews_of_the_day() -> List<Text> {
+  reply = chief().get("/assignments?{span("06:00", "18:00")}")
+  var spells = periods_in(reply)
+  for n, edit spell in spells {
+    for crew in json.decode<List<Crew>>(reply.json_at("items.{n}.crews")) {
+      spell.add(" {crew.vehicle_id}:")
+      for id in crew.firefighter_ids { spell.add("ABCDE"[id - 1..id]) }
+    }
+  }
+
+  spells
+}
+
+// This field of each item of a report on the shift, as JSON.
+fn reported(path: Str, field: Str) -> List<Text> {
+  reply = chief().get("{path}?{span("06:00", "18:00")}")
+  List.filled_by(reply.int_at("items.size"), n => reply.json_at("items.{n}.{field}"))
+}
+
+fn amounts(vehicles: Int, water: Int, foam: Int) -> Text {
+  json.encode(samples.level(vehicles, water, foam))
+}
+
+fn one_move(firefighter: Int, from: Int, to: Int) -> Text {
+  move = json.object()
+    .put("firefighter_id", firefighter)
+    .put("from_vehicle_id", from)
+    .put("to_vehicle_id", to)
+  "[{move.finish()}]"
+}
+
+test "posted crews stay put, though the reserve carries more" {
+  with_server(() => {
+    open_posted_station()
+    expect crews_of_the_day() == ["06:00-18:00 1:AB 2:CD"]
+    expect reported("/assignments", "protection") == [amounts(2, 15_000, 1000)]
+    expect reported("/assignments", "moves") == ["[]"]
+
+    for id in 1..=4 { expect chief().delete("/postings/{id}").status() == 204 }
+    expect reported("/assignments", "protection") == [amounts(2, 21_000, 1400)]
+  })
+}
+
+test "one person is moved, and only while a flight needs it" {
+  with_server(() => {
+    open_posted_station()
+    _ = created(book(chief(), "/firefighters/{ada}", "08:00", "11:00"))
+
+    // Moving Dee in place of Cal would be as good.
+    expect crews_of_the_day() == [
+      "06:00-08:00 1:AB 2:CD",
+      "08:00-09:45 2:CD",
+      "09:45-10:15 1:CB 2:DE",
+      "10:15-11:00 2:CD",
+      "11:00-18:00 1:AB 2:CD",
+    ]
+    expect reported("/assignments", "moves")
+      == ["[]", "[]", one_move(cal, crash_2, crash_1), "[]", "[]"]
+  })
+}
+
+test "a crew takes the reserve with no move if their truck is broken, or has no seat for them" {
+  with_server(() => {
+    open_posted_station()
+    outage = created(post_outage(chief(), crash_1, "08:00"))
+    expect chief().patch("/outages/{outage}", ending("11:00")).status() == 200
+    expect crews_of_the_day()
+      == ["06:00-08:00 1:AB 2:CD", "08:00-11:00 2:CD 3:AB", "11:00-18:00 1:AB 2:CD"]
+    expect reported("/assignments", "protection")[1] == amounts(2, 18_000, 1200)
+    expect reported("/assignments", "moves") == ["[]", "[]", "[]"]
+
+    expect chief().patch("/vehicles/{crash_1}", `{"seats":["hose"]}`).status() == 200
+    expect everyone_posted() == [ada, ben, cal, dee]
+    expect crews_of_the_day() == ["06:00-18:00 2:CD 3:AB"]
+    expect reported("/assignments", "moves") == ["[]"]
+  })
+}
+
+test "a flight that's short anyway gets the most protection, with the fewest moves" {
+  with_server(() => {
+    open_posted_station()
+    _ = add_flight("AB 9", "12:00", 9)
+    expect crews_of_the_day()
+      == ["06:00-11:45 1:AB 2:CD", "11:45-12:15 1:AB 3:CE", "12:15-18:00 1:AB 2:CD"]
+    expect reported("/assignments", "moves") == ["[]", one_move(cal, crash_2, reserve), "[]"]
+    expect reported("/shortfalls", "shortfalls.0.provided") == [amounts(2, 21_000, 1400)]
+    expect reported("/shortfalls", "shortfalls.0.missing") == [amounts(1, 3000, 0)]
   })
 }
 

@@ -6,12 +6,12 @@ import server/db
 import server/http { SignedIn }
 import server/verbs { Verbs }
 import ./airport { Airport, Listing, Scheduled }
-import ./choice { assigned, is_covered }
+import ./choice { are_moves_of, assigned, is_covered, keep_cover, postings_at }
 import ./coverage { Finding }
 import ./inputs { Span }
 import ./period { Period }
 import ./rules { can_stand_by, is_during, is_total_of, share_a_moment }
-import ./station { Crew, Flight, Protection, Station }
+import ./station { Crew, Flight, Move, Posting, Protection, Station }
 import ./timeline
 
 pub fn add_routes(edit router: http.Router<Text>) {
@@ -20,25 +20,38 @@ pub fn add_routes(edit router: http.Router<Text>) {
   router.read("GET /shortfalls", list_shortfalls)
 }
 
-data Assignment is Json { period: Flat<Period>, crews: List<Crew>, protection: Protection }
+data Assignment is Json {
+  period: Flat<Period>,
+  crews: List<Crew>,
+  protection: Protection,
+  moves: List<Move>,
+}
+
 data Assignments is Json { items: List<Assignment> }
 
 fn list_assignments(_: SignedIn<Text>, request: http.Request, span: Span) -> Assignments {
   claim if succeeds {
     any airport.load(_, loaded) returned records {
       span.names(loaded)
-        and result.items == assignments_of(records.station, records.flights(), loaded)
+        and result.items
+          == assignments_of(records.station, records.postings, records.flights(), loaded)
     }
   }
 
   asked = span.period()
   known = db.snapshot(tx => airport.load(edit tx, asked))
-  items = request.compute(() => assignments_of(known.station, known.flights(), asked))
-  prove items == assignments_of(known.station, known.flights(), asked)
+  items =
+    request.compute(() => assignments_of(known.station, known.postings, known.flights(), asked))
+  prove items == assignments_of(known.station, known.postings, known.flights(), asked)
   Assignments { items }
 }
 
-fn assignments_of(station: Station, flights: [Flight], asked: Period) -> List<Assignment> {
+fn assignments_of(
+  station: Station,
+  postings: [Posting],
+  flights: [Flight],
+  asked: Period,
+) -> List<Assignment> {
   claim every moment: Moment {
     if is_during(moment, asked) {
       any shown in result { is_during(moment, shown.period.value) }
@@ -48,16 +61,19 @@ fn assignments_of(station: Station, flights: [Flight], asked: Period) -> List<As
   claim every shown in result {
     is_total_of(shown.protection, station, shown.crews) and every moment: Moment {
       if is_during(moment, shown.period.value) {
-        shown.crews == assigned(station, flights, moment)
+        shown.crews == assigned(station, postings, flights, moment)
           and can_stand_by(station, shown.crews, moment)
+          and keep_cover(shown.crews, station, flights, moment)
+          and are_moves_of(shown.moves, postings_at(station, postings, moment), shown.crews)
       }
     }
   }
 
-  timeline.assign(station, flights, asked).map(spell => Assignment {
+  timeline.assign(station, postings, flights, asked).map(spell => Assignment {
     period: Flat(spell.period),
     crews: spell.crews,
     protection: spell.protection,
+    moves: spell.moves,
   })
 }
 

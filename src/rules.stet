@@ -1,7 +1,9 @@
 // SPEC.md's rules, in the terms that claims use. None of this runs, and it calls none of the code
 // that it judges.
 import ./period { Period }
-import ./station { Crew, Firefighter, Flight, Protection, Resource, Station, Vehicle }
+import ./station {
+  Crew, Firefighter, Flight, Move, Posting, Protection, Resource, Station, Vehicle,
+}
 
 pub spec fn is_during(moment: Moment, period: Period) -> Bool {
   period.starts_at <= moment and moment < period.ends_at
@@ -77,9 +79,13 @@ pub spec fn is_at_least(provided: Protection, required: Protection) -> Bool {
 }
 
 pub spec fn are_enough(station: Station, crews: [Crew], flight: Flight) -> Bool {
-  crews.size >= flight.required.vehicles
-    and water_of(station, crews) >= flight.required.water_liters
-    and foam_of(station, crews) >= flight.required.foam_liters
+  provide(station, crews, flight.required)
+}
+
+pub spec fn provide(station: Station, crews: [Crew], level: Protection) -> Bool {
+  crews.size >= level.vehicles
+    and water_of(station, crews) >= level.water_liters
+    and foam_of(station, crews) >= level.foam_liters
 }
 
 pub spec fn is_there(station: Station, resource: Resource, moment: Moment) -> Bool {
@@ -88,6 +94,34 @@ pub spec fn is_there(station: Station, resource: Resource, moment: Moment) -> Bo
     :firefighter(id) =>
       station.firefighters.get(id) is some(firefighter) and is_on_duty(firefighter, moment)
   }
+}
+
+pub spec fn is_in_force(station: Station, posting: Posting, moment: Moment) -> Bool {
+  is_during(moment, posting.period)
+    and station.firefighters.get(posting.firefighter_id) is some(firefighter)
+    and is_on_duty(firefighter, moment)
+    and station.vehicles.get(posting.vehicle_id) is some(vehicle)
+    and is_serviceable(vehicle, moment)
+    and any seat in vehicle.seats { firefighter.qualifications.has(seat) }
+}
+
+// They're posted to one vehicle, and ride another.
+pub spec fn is_move(move: Move, in_force: [Posting], crews: [Crew]) -> Bool {
+  move.from_vehicle_id != move.to_vehicle_id
+    and (any posting in in_force {
+      posting.firefighter_id == move.firefighter_id and posting.vehicle_id == move.from_vehicle_id
+    })
+    and any crew in crews {
+      crew.vehicle_id == move.to_vehicle_id and crew.firefighter_ids.has(move.firefighter_id)
+    }
+}
+
+// Either both are enough for this level, or they provide just the same.
+pub spec fn protect_alike(station: Station, one: [Crew], other: [Crew], level: Protection) -> Bool {
+  (provide(station, one, level) and provide(station, other, level))
+    or (one.size == other.size
+      and water_of(station, one) == water_of(station, other)
+      and foam_of(station, one) == foam_of(station, other))
 }
 
 pub spec fn leave_out(crews: [Crew], spared: Resource) -> Bool {

@@ -2,7 +2,9 @@
 // SPEC.md, and call none of the planner's code.
 import random
 import ./period { Period }
-import ./station { Crew, Firefighter, Flight, Posting, Protection, Resource, Station, Vehicle }
+import ./station {
+  Crew, Firefighter, Flight, Move, Posting, Protection, Resource, Station, Vehicle,
+}
 
 pub fn hour(n: Int) -> Moment { Moment.from_seconds(n * 3600) }
 
@@ -261,6 +263,15 @@ pub fn score_of(given: Station, postings: [Posting], crews: [Crew], at: Moment) 
   score
 }
 
+pub fn moves_of(given: Station, postings: [Posting], crews: [Crew], at: Moment) -> List<Move> {
+  given.firefighters.keys().sorted().filter_map(firefighter_id => {
+    from_vehicle_id = try home_of(given, postings, firefighter_id, at)
+    ridden = try crews.first_where(crew => crew.firefighter_ids.has(firefighter_id))
+    if ridden.vehicle_id == from_vehicle_id { return none }
+    some(Move { firefighter_id, from_vehicle_id, to_vehicle_id: ridden.vehicle_id })
+  })
+}
+
 // Tries each vehicle both idle and crewed, with everyone in each of its seats.
 pub fn possible_scores(given: Station, postings: [Posting], at: Moment) -> List<Score> {
   people = given.firefighters.keys().filter(id => is_present(given, :firefighter(id), at))
@@ -294,6 +305,17 @@ pub fn best_of(scores: [Score]) -> Score? {
   scores.max_by(score => {
     (-score.moved, score.has.vehicles, score.has.water_liters, score.has.foam_liters, score.at_home)
   })
+}
+
+// The score of the assigned crews, by the rules in NOTES.md.
+pub fn best_score(given: Station, postings: [Posting], flights: [Flight], at: Moment) -> Score {
+  waiting = flights.filter(flight => falls_in([flight.standby], at))
+  possible = possible_scores(given, postings, at)
+  covering = possible.filter(score => waiting.all(flight => is_enough(score.has, flight.required)))
+  if best_of(covering) is some(best) { return best }
+
+  most = provided(given, flights, at)
+  best_of(possible.filter(score => score.has == most)) else panic("some seating provides that")
 }
 
 // ## A model for large fleets

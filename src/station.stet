@@ -2,7 +2,7 @@
 // them.
 import json { Json }
 import sql { Row }
-import ./choice { firefighters_at, vehicles_at }
+import ./choice { firefighters_at, postings_at, vehicles_at }
 import ./inputs { Liters }
 import ./period { Period, edges_of, has_edges_of }
 import ./rules { is_after_booking }
@@ -37,6 +37,9 @@ pub type Resource = vehicle(Int) | firefighter(Int)
 
 // The firefighters are in the order of the vehicle's seats.
 pub data Crew is Json { vehicle_id: Int, firefighter_ids: List<Int> }
+
+// Someone rides another vehicle than the one that they're posted to.
+pub data Move is Json { firefighter_id: Int, from_vehicle_id: Int, to_vehicle_id: Int }
 
 // What some crewed vehicles provide, or what a flight requires.
 pub data Protection { vehicles: Int = 0, water_liters: Int = 0, foam_liters: Int = 0 }
@@ -92,6 +95,8 @@ pub fn Station.ready_firefighters(self, at: Moment) -> List<ReadyFirefighter> {
 }
 
 pub fn Station.postings_in_force(self, postings: [Posting], at: Moment) -> List<Posting> {
+  claim result == postings_at(self, postings, at)
+
   postings.filter(posting => @is_in_force(posting, at))
 }
 

@@ -1,15 +1,17 @@
 // Assigns crews to vehicles over a period. The crews at each moment depend only on who and what is
-// there and which flights are on standby, so they don't change with the period that's asked about.
-import ./choice { assigned, lineups_at }
-import ./crewing { Lineup }
+// there, the postings in force and the flights on standby, so they don't change with the period
+// that's asked about.
+import ./choice { are_moves_of, assigned, keep_cover, postings_at }
+import ./crewing
 import ./demand { Demand }
-import ./inspection { inspect }
+import ./inspection { gives_same_cover, inspect }
+import ./muster { Muster }
 import ./period { Period, edges_of }
 import ./rules { can_stand_by, is_during, is_total_of }
-import ./station { Crew, Flight, Protection, Station }
+import ./station { Crew, Flight, Move, Posting, Protection, Station }
 
-// A time during which the crews stay the same.
-pub data Spell { period: Period, crews: List<Crew>, protection: Protection }
+// A time during which the crews and the moves stay the same.
+pub data Spell { period: Period, crews: List<Crew>, moves: List<Move>, protection: Protection }
 
 pub spec fn Spell.keeps_rules(self, station: Station) -> Bool {
   is_total_of(@protection, station, @crews) and every moment: Moment {
@@ -19,13 +21,19 @@ pub spec fn Spell.keeps_rules(self, station: Station) -> Bool {
 
 pub spec fn are_assigned(
   crews: [Crew],
+  moves: [Move],
   station: Station,
+  postings: [Posting],
   flights: [Flight],
   from: Moment,
   until: Moment,
 ) -> Bool {
   every moment: Moment {
-    if from <= moment < until { crews == assigned(station, flights, moment) }
+    if from <= moment < until {
+      crews == assigned(station, postings, flights, moment)
+        and keep_cover(crews, station, flights, moment)
+        and are_moves_of(moves, postings_at(station, postings, moment), crews)
+    }
   }
 }
 
@@ -43,7 +51,12 @@ pub spec fn are_in_order(spells: [Spell]) -> Bool {
   }
 }
 
-pub fn assign(station: Station, flights: [Flight], period: Period) -> List<Spell> {
+pub fn assign(
+  station: Station,
+  postings: [Posting],
+  flights: [Flight],
+  period: Period,
+) -> List<Spell> {
   claim fill(result, period) and are_in_order(result)
   claim every moment: Moment {
     if is_during(moment, period) {
@@ -53,11 +66,14 @@ pub fn assign(station: Station, flights: [Flight], period: Period) -> List<Spell
 
   claim every spell in result { spell.keeps_rules(station) }
   claim every spell in result {
-    are_assigned(spell.crews, station, flights, spell.period.starts_at, spell.period.ends_at)
+    are_assigned(
+      spell.crews, spell.moves, station, postings, flights, spell.period.starts_at,
+      spell.period.ends_at,
+    )
   }
 
   var spells = List<Spell>(), starts_at = period.starts_at
-  for Proposal { crews, until } in propose(station, flights, period) {
+  for Proposal { crews, moves, until } in propose(station, postings, flights, period) {
     invariant if spells.is_empty() {
       starts_at == period.starts_at
     } else {
@@ -73,7 +89,7 @@ pub fn assign(station: Station, flights: [Flight], period: Period) -> List<Spell
 
     span = Period { starts_at, ends_at: until }
     protection = inspect(station, crews, span) else panic("the proposed crews break a rule")
-    spells.push(Spell { period: span, crews, protection })
+    spells.push(Spell { period: span, crews, moves, protection })
     starts_at = until
   }
 
@@ -82,64 +98,81 @@ pub fn assign(station: Station, flights: [Flight], period: Period) -> List<Spell
 }
 
 // These crews take over from the last proposal's.
-data Proposal { crews: List<Crew>, until: Moment }
+data Proposal { crews: List<Crew>, moves: List<Move>, until: Moment }
 
 spec fn start_of(proposals: [Proposal], index: Int, period: Period) -> Moment {
   if proposals.get(index - 1) is some(previous) { previous.until } else { period.starts_at }
 }
 
-fn propose(station: Station, flights: [Flight], period: Period) -> List<Proposal> {
+fn propose(
+  station: Station,
+  postings: [Posting],
+  flights: [Flight],
+  period: Period,
+) -> List<Proposal> {
   claim every index, proposal in result {
-    are_assigned(proposal.crews, station, flights, start_of(result, index, period), proposal.until)
+    are_assigned(
+      proposal.crews,
+      proposal.moves,
+      station,
+      postings,
+      flights,
+      start_of(result, index, period),
+      proposal.until,
+    )
   }
 
-  station_changes = Set.of(station.changes())
-  var proposals = List<Proposal>(), lineups = List<Lineup>()
+  station_changes = Set.of(station.changes() + edges_of(postings.map(posting => posting.period)))
+  var proposals = List<Proposal>(), muster = Muster(station, postings, period.starts_at)
   var demand = Demand(flights, period.starts_at), now = period.starts_at
   cuts = station_changes.keys() + edges_of(flights.map(flight => flight.standby))
   prove station.changes_only_at(station_changes.keys())
   prove station.changes_only_at(cuts)
+  prove choice.change_only_at(postings, station_changes.keys())
+  prove choice.change_only_at(postings, cuts)
 
   ends = period.ends_when_cut(cuts)
   for piece, until in ends {
     invariant now == if piece == 0 { period.starts_at } else { ends[piece - 1] }
     invariant now == start_of(proposals, proposals.size, period)
-    invariant now == period.starts_at
-      or station_changes.has(now)
-      or lineups == lineups_at(station, now)
+    invariant (piece > 0 and station_changes.has(now)) or muster.is_at(station, postings, now)
 
     // Nothing changes between two cuts, so the crews chosen at one are right until the next.
     invariant every index, proposal in proposals {
       from = start_of(proposals, index, period)
-      are_assigned(proposal.crews, station, flights, from, proposal.until)
+      are_assigned(proposal.crews, proposal.moves, station, postings, flights, from, proposal.until)
     }
 
-    if now == period.starts_at or station_changes.has(now) {
-      lineups = crewing.best_lineups(
-        station.ready_vehicles(now),
-        station.ready_firefighters(now),
-        station.levels,
-      )
-    }
+    if piece > 0 and station_changes.has(now) { muster = Muster(station, postings, now) }
 
-    prove lineups == lineups_at(station, now)
     levels = demand.advance_to(now)
-    crews = crewing.choose(lineups, levels).crews
-    proof choice.order_of_levels_is_ignored(lineups, levels, choice.levels_at(flights, now))
+    crews = muster.crews_for(levels)
+    moves = muster.moves_in(crews)
+    if not gives_same_cover(station, crews, crewing.choose(muster.lineups, levels).crews, levels) {
+      panic("the postings change a flight's cover")
+    }
+
+    proof choice.order_of_levels_is_ignored(muster.lineups, levels, choice.levels_at(flights, now))
+    prove crews == assigned(station, postings, flights, now)
+    prove keep_cover(crews, station, flights, now)
     prove every moment: Moment {
-      if now <= moment < until { crews == assigned(station, flights, moment) }
+      if now <= moment < until {
+        crews == assigned(station, postings, flights, moment)
+          and keep_cover(crews, station, flights, moment)
+          and are_moves_of(moves, postings_at(station, postings, moment), crews)
+      }
     } by {
-      choice.crews_last(station, flights, cuts, now, moment)
+      choice.crews_last(station, postings, flights, cuts, now, moment)
     }
 
-    prove if not station_changes.has(until) { lineups == lineups_at(station, until) } by {
-      choice.lineups_last(station, station_changes.keys(), now, until)
+    prove if not station_changes.has(until) { muster.is_at(station, postings, until) } by {
+      choice.muster_lasts(station, postings, station_changes.keys(), now, until)
     }
 
-    if edit proposals.last() is some(last) and last.crews == crews {
+    if edit proposals.last() is some(last) and last.crews == crews and last.moves == moves {
       last.until = until
     } else {
-      proposals.push(Proposal { crews, until })
+      proposals.push(Proposal { crews, moves, until })
     }
 
     now = until

@@ -1,8 +1,9 @@
 import random
 import tasks
 import ./samples {
-  can_cover_all, falls_in, hour, hours, is_enough, level, on_duty, random_flights, random_period,
-  random_large_station, random_station, station_of, truck,
+  best_score, can_cover_all, falls_in, hour, hours, is_enough, level, moves_of, on_duty,
+  random_flights, random_period, random_large_station, random_postings, random_station, score_of,
+  station_of, truck,
 }
 import ./station { Firefighter }
 
@@ -15,7 +16,8 @@ test "a spell ends only when the crews change" {
     [truck(9, 9, ["driver"])],
     [Firefighter { qualifications: ["driver"], shifts: [hours(2, 4), hours(4, 6)] }],
   )
-  spells = assign(given, [Flight { standby: hours(3, 5), required: level(1, 1, 1) }], hours(0, 9))
+  spells =
+    assign(given, [], [Flight { standby: hours(3, 5), required: level(1, 1, 1) }], hours(0, 9))
   expect spells.map(spell => (spell.period, spell.crews.size))
     == [(hours(0, 2), 0), (hours(2, 6), 1), (hours(6, 9), 0)]
 }
@@ -30,13 +32,13 @@ test "flights that overlap are covered by one assignment" {
     Flight { standby: hours(0, 2), required: level(1, 5, 1) },
     Flight { standby: hours(1, 3), required: level(1, 1, 5) },
   ]
-  expect spell_at(assign(given, flights, hours(0, 3)), hour(1)).protection == level(1, 5, 5)
+  expect spell_at(assign(given, [], flights, hours(0, 3)), hour(1)).protection == level(1, 5, 5)
 }
 
 test "every flight is covered whenever some choice of crews could do it" (seed: u32) {
   var rng = random.new(seed)
   (given, flights) = (random_station(edit rng), random_flights(edit rng))
-  spells = assign(given, flights, hours(0, 12))
+  spells = assign(given, [], flights, hours(0, 12))
   for n in 0..12 {
     has = spell_at(spells, hour(n)).protection
     waiting = flights.filter(flight => falls_in([flight.standby], hour(n)))
@@ -49,9 +51,35 @@ test "the crews don't depend on the period that's asked about" (seed: u32) {
   var rng = random.new(seed)
   (given, flights, part) =
     (random_station(edit rng), random_flights(edit rng), random_period(edit rng))
-  whole = assign(given, flights, hours(0, 12))
-  for spell in assign(given, flights, part) {
+  postings = if each(false, true) { random_postings(given, edit rng) } else { [] }
+  whole = assign(given, postings, flights, hours(0, 12))
+  for spell in assign(given, postings.reversed(), flights, part) {
     expect spell.crews == spell_at(whole, spell.period.starts_at).crews
+  }
+}
+
+test "a spell ends when its moves change, though its crews don't" {
+  given = station_of([truck(9, 9, ["driver"]), truck(1, 1, ["driver"])], [on_duty(["driver"])])
+  postings = [Posting { vehicle_id: 2, firefighter_id: 1, period: hours(2, 4) }]
+  spells = assign(
+    given,
+    postings,
+    [Flight { standby: hours(0, 9), required: level(1, 9, 9) }],
+    hours(0, 9),
+  )
+  expect spells.map(spell => (spell.period, spell.crews[0].vehicle_id, spell.moves.size))
+    == [(hours(0, 2), 1, 0), (hours(2, 4), 1, 1), (hours(4, 9), 1, 0)]
+}
+
+test "posted crews are the model's best, and each of their moves is listed" (seed: u32) {
+  var rng = random.new(seed)
+  (given, flights) = (random_station(edit rng), random_flights(edit rng))
+  postings = random_postings(given, edit rng)
+  spells = assign(given, postings, flights, hours(0, 12))
+  for at in List.filled_by(12, hour) {
+    spell = spell_at(spells, at)
+    expect score_of(given, postings, spell.crews, at) == best_score(given, postings, flights, at)
+    expect spell.moves == moves_of(given, postings, spell.crews, at)
   }
 }
 
@@ -59,7 +87,7 @@ test "the crews don't depend on the period that's asked about" (seed: u32) {
 fn expect_quick_assignment(given: Station) {
   spells = tasks.isolated(
     limits: tasks.Limits { cpu: :total(500ms) },
-    () => assign(given, [], hours(0, 1)),
+    () => assign(given, [], [], hours(0, 1)),
   )
   expect spells.map(spell => spell.period) == [hours(0, 1)]
 }

@@ -71,7 +71,7 @@ fn times_needed(
   }
 
   booked = station.with_booking(spared, period)
-  spells = timeline.assign(booked, flights, period)
+  spells = timeline.assign(booked, [], flights, period)
   needed = times_short(flights, spells)
 
   prove every moment: Moment {

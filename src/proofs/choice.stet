@@ -14,6 +14,8 @@ pub spec fn look_alike(one: Station, moment: Moment, other: Station, other_momen
 
 proof fn same_lineups(one: Station, moment: Moment, other: Station, other_moment: Moment) {
   require look_alike(one, moment, other, other_moment)
+  claim vehicles_at(one, moment) == vehicles_at(other, other_moment)
+  claim firefighters_at(one, moment) == firefighters_at(other, other_moment)
   claim lineups_at(one, moment) == lineups_at(other, other_moment)
 }
 
@@ -21,6 +23,7 @@ pub proof fn order_of_levels_is_ignored(lineups: [Lineup], one: [Protection], ot
   require one.all_distinct(level => level), other.all_distinct(level => level)
   require every level: Protection { one.has(level) == other.has(level) }
   claim preferred(lineups, one) == preferred(lineups, other)
+  claim every best: Protection { goal_of(best, one) == goal_of(best, other) }
 
   prove is_permutation(one, other)
   prove every lineup in lineups {
@@ -28,30 +31,55 @@ pub proof fn order_of_levels_is_ignored(lineups: [Lineup], one: [Protection], ot
   }
 }
 
-pub proof fn lineups_last(station: Station, changes: [Moment], now: Moment, later: Moment) {
-  require station.changes_only_at(changes)
+pub spec fn change_only_at(postings: [Posting], moments: [Moment]) -> Bool {
+  every posting in postings {
+    moments.has(posting.period.starts_at) and moments.has(posting.period.ends_at)
+  }
+}
+
+pub proof fn muster_lasts(
+  station: Station,
+  postings: [Posting],
+  changes: [Moment],
+  now: Moment,
+  later: Moment,
+) {
+  require station.changes_only_at(changes), change_only_at(postings, changes)
   require now <= later, every change in changes { change <= now or later < change }
+  claim vehicles_at(station, later) == vehicles_at(station, now)
+  claim firefighters_at(station, later) == firefighters_at(station, now)
   claim lineups_at(station, later) == lineups_at(station, now)
+  claim postings_at(station, postings, later) == postings_at(station, postings, now)
+
+  prove every posting in postings {
+    is_in_force(station, posting, later) == is_in_force(station, posting, now)
+  }
 
   same_lineups(station, now, station, later)
 }
 
 pub proof fn crews_last(
   station: Station,
+  postings: [Posting],
   flights: [Flight],
   changes: [Moment],
   now: Moment,
   later: Moment,
 ) {
-  require station.changes_only_at(changes)
+  require station.changes_only_at(changes), change_only_at(postings, changes)
   require every flight in flights {
     changes.has(flight.standby.starts_at) and changes.has(flight.standby.ends_at)
   }
 
   require now <= later, every change in changes { change <= now or later < change }
-  claim assigned(station, flights, later) == assigned(station, flights, now)
+  claim assigned(station, postings, flights, later) == assigned(station, postings, flights, now)
+  claim unposted(station, flights, later) == unposted(station, flights, now)
+  claim postings_at(station, postings, later) == postings_at(station, postings, now)
+  claim every flight in flights {
+    is_during(later, flight.standby) == is_during(now, flight.standby)
+  }
 
-  lineups_last(station, changes, now, later)
+  muster_lasts(station, postings, changes, now, later)
   order_of_levels_is_ignored(
     lineups_at(station, now),
     levels_at(flights, now),
@@ -70,7 +98,7 @@ pub proof fn same_cover(
   claim is_covered(other, flights, flight, moment)
 
   same_lineups(one, moment, other, moment)
-  crews = assigned(one, flights, moment)
+  crews = unposted(one, flights, moment)
   prove every crew in crews { is_ready(other, crew, moment) } by {
     same_readiness(one, other, crew, moment)
   }

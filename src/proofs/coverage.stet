@@ -10,7 +10,7 @@ proof fn the_assigned_crews_will_do(
   claim can_be_covered_together(findings, station, flights, moment)
 
   if any finding in findings { finding.calls_covered(flights, moment) } {
-    prove can_stand_by(station, assigned(station, flights, moment), moment)
+    prove can_stand_by(station, unposted(station, flights, moment), moment)
   } else {
     // No flight is called covered, so it's enough to crew nothing.
     prove can_stand_by(station, [], moment)
