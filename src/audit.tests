@@ -5,10 +5,16 @@ import server/scenarios { TestClient }
 import ./inspection { inspect }
 import ./logbook { Booking, Logbook, path_of }
 import ./period { Period }
-import ./samples { falls_in, is_enough, level, provided, resources_of }
-import ./station { Crew, Protection }
+import ./samples { falls_in, is_enough, level, moves_of, provided, resources_of, score_of }
+import ./station { Crew, Move, Protection }
 
-data Assignment is Json { period: Flat<Period>, crews: List<Crew>, protection: Protection }
+data Assignment is Json {
+  period: Flat<Period>,
+  crews: List<Crew>,
+  protection: Protection,
+  moves: List<Move>,
+}
+
 data Shortfall is Json { period: Flat<Period>, provided: Protection, missing: Protection }
 data Listing is Json { id: Int, scheduled_at: Moment, category: Int }
 
@@ -17,6 +23,7 @@ data FlightReport is Json {
   standby: Period,
   required: Protection,
   lowest: Protection,
+  most_moved: Int,
   is_covered: Bool,
   shortfalls: List<Shortfall>,
 }
@@ -64,7 +71,12 @@ fn check_assignments(client: TestClient, entered: Logbook, asked: Period) {
     // The server made this proved check too, but only on the rows that it read.
     expect inspect(entered.station, spell.crews, period) == spell.protection
     for piece in entered.pieces(period) {
-      expect spell.protection == provided(entered.station, entered.flights(), piece.starts_at)
+      at = piece.starts_at
+      expect score_of(entered.station, entered.postings, spell.crews, at) == entered.score(at)
+      expect spell.moves == moves_of(entered.station, entered.postings, spell.crews, at)
+      if entered.postings.is_empty() {
+        expect spell.protection == provided(entered.station, entered.flights(), at)
+      }
     }
   }
 
@@ -91,17 +103,21 @@ fn check_flight(report: FlightReport, entered: Logbook) {
   expect (report.standby, report.required) == (flight.standby, needs)
   expect report.is_covered == entered.is_covered(flight)
 
-  var lowest = provided(entered.station, entered.flights(), flight.standby.starts_at)
+  var lowest = entered.score(flight.standby.starts_at).has, most_moved = 0
   var expected = List<Shortfall>()
   for piece in entered.pieces(flight.standby) {
+    assigned = entered.score(piece.starts_at)
+    lowest = by_measure(lowest, assigned.has, (one, other) => min(one, other))
+    most_moved = max(most_moved, assigned.moved)
+
+    // This part of the model knows nothing of postings.
     has = provided(entered.station, entered.flights(), piece.starts_at)
-    lowest = by_measure(lowest, has, (one, other) => min(one, other))
     if is_enough(has, needs) { continue }
     missing = by_measure(needs, has, (needed, got) => max(needed - got, 0))
     expected.push(Shortfall { period: Flat(piece), provided: has, missing })
   }
 
-  expect report.lowest == lowest
+  expect (report.lowest, report.most_moved) == (lowest, most_moved)
   expect expected == report.shortfalls.flat_map(shortfall => {
     entered.pieces(shortfall.period.value)
       .map(piece => Shortfall { ..shortfall, period: Flat(piece) })

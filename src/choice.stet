@@ -51,6 +51,19 @@ pub spec fn are_moves_of(moves: [Move], in_force: [Posting], crews: [Crew]) -> B
     and every i in 1..moves.size { moves[i - 1].firefighter_id <= moves[i].firefighter_id }
 }
 
+pub spec fn moves_at_most(
+  most: Int,
+  station: Station,
+  postings: [Posting],
+  flights: [Flight],
+  moment: Moment,
+) -> Bool {
+  crews = assigned(station, postings, flights, moment)
+  any moves: List<Move> {
+    are_moves_of(moves, postings_at(station, postings, moment), crews) and moves.size <= most
+  }
+}
+
 // The unposted crews keep the rules, and are enough for this flight. Then so are those that
 // `timeline.assign` gives for any postings, since they `keep_cover`.
 pub spec fn is_covered(

@@ -1,21 +1,33 @@
 // Compares the assigned crews with each flight.
 part proofs/coverage
 
-import ./choice { is_covered, unposted }
+import ./choice { assigned, is_covered, keep_cover, moves_at_most, unposted }
 import ./period { Period }
-import ./rules { are_enough, can_stand_by, is_at_least, is_during, is_total_of, share_a_moment }
-import ./station { Crew, Flight, Protection, Station }
+import ./rules {
+  are_enough, can_stand_by, is_at_least, is_during, is_total_of, provide, share_a_moment,
+}
+import ./station { Crew, Flight, Posting, Protection, Station }
 import ./timeline { Spell }
 
 pub data Shortfall { period: Period, provided: Protection }
 
 // `position` is the flight's, in the list that was assessed. `lowest` has the least of each measure
-// during its standby period.
-pub data Finding { position: Size, lowest: Protection, shortfalls: List<Shortfall> }
+// during its standby period, and `most_moved` the most people who are moved at once.
+pub data Finding {
+  position: Size,
+  lowest: Protection,
+  most_moved: Int,
+  shortfalls: List<Shortfall>,
+}
 
 // Returns a finding for each flight that's on standby at some time in `period`, which is about the
 // whole of its standby period.
-pub fn assess(station: Station, flights: [Flight], period: Period) -> List<Finding> {
+pub fn assess(
+  station: Station,
+  postings: [Posting],
+  flights: [Flight],
+  period: Period,
+) -> List<Finding> {
   // No flight is left out.
   claim every position, flight in flights {
     if share_a_moment(flight.standby, period) {
@@ -25,6 +37,7 @@ pub fn assess(station: Station, flights: [Flight], period: Period) -> List<Findi
 
   // No shortfall is hidden, and none is made up.
   claim every finding in result { finding.is_true_of(station, flights) }
+  claim every finding in result { finding.fits_assigned_crews(station, postings, flights) }
 
   // Flights that are called covered at the same moment don't need the same firefighter in two
   // places.
@@ -33,27 +46,45 @@ pub fn assess(station: Station, flights: [Flight], period: Period) -> List<Findi
     the_assigned_crews_will_do(result, station, flights, moment)
   }
 
-  spells = timeline.assign(station, [], flights, reach_of(flights, period))
+  // Shortfalls go by the unposted spells, so that postings don't even change where they're divided.
+  reach = reach_of(flights, period)
+  spells = timeline.assign(station, [], flights, reach)
+  posted: [Spell] = if postings.is_empty() {
+    spells
+  } else {
+    timeline.assign(station, postings, flights, reach)
+  }
+
   var findings = List<Finding>()
   for position, flight in flights {
     if not flight.standby.overlaps(period) { continue }
-    lowest = lowest_of(spells_during(spells, flight.standby))
+    during = spells_during(posted, flight.standby)
+    (lowest, most_moved) = (lowest_of(during), most_moved_in(during))
     shortfalls = shortfalls_of(flight, spells)
     prove hide_nothing(shortfalls, station, flights, flight)
     prove every shortfall in shortfalls { shortfall.is_real(station, flights, flight) }
-    prove is_never_under(lowest, station, flights, flight)
-    findings.push(Finding { position, lowest, shortfalls })
+    prove stays_within(lowest, most_moved, station, postings, flights, flight)
+    findings.push(Finding { position, lowest, most_moved, shortfalls })
   }
 
   findings
 }
 
-// It describes the crews that `timeline.assign` gives for those moments.
+// Its shortfalls are those of the unposted crews.
 pub spec fn Finding.is_true_of(self, station: Station, flights: [Flight]) -> Bool {
   flights.get(@position) is some(flight)
     and hide_nothing(@shortfalls, station, flights, flight)
     and (every shortfall in @shortfalls { shortfall.is_real(station, flights, flight) })
-    and is_never_under(@lowest, station, flights, flight)
+}
+
+pub spec fn Finding.fits_assigned_crews(
+  self,
+  station: Station,
+  postings: [Posting],
+  flights: [Flight],
+) -> Bool {
+  flights.get(@position) is some(flight)
+    and stays_within(@lowest, @most_moved, station, postings, flights, flight)
 }
 
 pub spec fn hide_nothing(
@@ -79,15 +110,23 @@ pub spec fn Shortfall.is_real(self, station: Station, flights: [Flight], flight:
   }
 }
 
-pub spec fn is_never_under(
+// Throughout its standby period, the crews that /assignments shows have the unposted crews' cover,
+// give at least `lowest`, and move at most `most_moved` people.
+pub spec fn stays_within(
   lowest: Protection,
+  most_moved: Int,
   station: Station,
+  postings: [Posting],
   flights: [Flight],
   flight: Flight,
 ) -> Bool {
   every moment: Moment {
     if is_during(moment, flight.standby) {
-      is_covered(station, flights, Flight { ..flight, required: lowest }, moment)
+      crews = assigned(station, postings, flights, moment)
+      can_stand_by(station, crews, moment)
+        and keep_cover(crews, station, flights, moment)
+        and provide(station, crews, lowest)
+        and moves_at_most(most_moved, station, postings, flights, moment)
     }
   }
 }
@@ -218,4 +257,12 @@ fn lowest_of(spells: [Spell]) -> Protection {
   }
 
   lowest
+}
+
+fn most_moved_in(spells: [Spell]) -> Int {
+  claim every spell in spells { spell.moves.size <= result }
+
+  var most = 0
+  for spell in spells { most = max(most, spell.moves.size) }
+  most
 }

@@ -1,7 +1,7 @@
 import random
 import ./samples {
   achievable, can_cover_all, falls_in, hour, hours, is_enough, level, on_duty, random_flights,
-  random_period, random_station, station_of, truck,
+  random_period, random_postings, random_station, station_of, truck,
 }
 import ./station { Vehicle }
 
@@ -12,10 +12,11 @@ const two_trucks: Station = station_of(
 
 test "an outage in the middle of a standby period is a shortfall, by any one measure" {
   required = each(level(2, 0, 0), level(1, 7, 0), level(1, 0, 3))
-  expect assess(two_trucks, [Flight { standby: hours(3, 7), required }], hours(6, 9)) == [
+  expect assess(two_trucks, [], [Flight { standby: hours(3, 7), required }], hours(6, 9)) == [
     Finding {
       position: 0,
       lowest: level(1, 6, 2),
+      most_moved: 0,
       shortfalls: [Shortfall { period: hours(4, 5), provided: level(1, 6, 2) }],
     },
   ]
@@ -27,7 +28,7 @@ test "exactly enough is enough, and a standby period may meet an outage" {
     required: level(2, 10, 3),
   })
 
-  expect assess(two_trucks, flights, hours(0, 9))
+  expect assess(two_trucks, [], flights, hours(0, 9))
       .map(finding => (finding.position, finding.shortfalls.size))
     == [(0, 0), (1, 0)]
 }
@@ -35,7 +36,7 @@ test "exactly enough is enough, and a standby period may meet an outage" {
 test "shortfalls agree with the model" (seed: u32) {
   var rng = random.new(seed)
   (given, flights) = (random_station(edit rng), random_flights(edit rng))
-  for finding in assess(given, flights, random_period(edit rng)) {
+  for finding in assess(given, [], flights, random_period(edit rng)) {
     flight = flights[finding.position]
     for n in 0..12 {
       is_short = falls_in(finding.shortfalls.map(shortfall => shortfall.period), hour(n))
@@ -46,4 +47,12 @@ test "shortfalls agree with the model" (seed: u32) {
       }
     }
   }
+}
+
+test "postings change no shortfall, nor where one is divided" (seed: u32) {
+  var rng = random.new(seed)
+  (given, flights) = (random_station(edit rng), random_flights(edit rng))
+  posted = assess(given, random_postings(given, edit rng), flights, hours(0, 12))
+  expect posted.map(finding => copy finding.shortfalls)
+    == assess(given, [], flights, hours(0, 12)).map(finding => copy finding.shortfalls)
 }

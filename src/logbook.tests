@@ -5,9 +5,10 @@ import random
 import server/scenarios { Reply, TestClient }
 import ./period { Period }
 import ./samples {
-  can_cover_all, falls_in, is_enough, is_present, level, provided, resources_of, sent_away, truck,
+  Score, best_score, can_cover_all, falls_in, is_enough, is_present, level, provided, resources_of,
+  sent_away, truck,
 }
-import ./station { Firefighter, Flight, Protection, Resource, Station }
+import ./station { Firefighter, Flight, Posting, Protection, Resource, Station }
 
 data Level { required: Protection, minutes_before: Int, minutes_after: Int }
 pub data Movement { scheduled_at: Moment, category: Int }
@@ -15,6 +16,7 @@ pub data Movement { scheduled_at: Moment, category: Int }
 // `levels` is keyed by category, and `movements` by the flight's id.
 pub type Logbook {
   pub readonly station: Station = samples.station_of([], []),
+  pub readonly postings: List<Posting> = [],
   levels: Map<Int, Level> = Map(),
   pub readonly movements: Map<Int, Movement> = Map(),
 }
@@ -37,6 +39,7 @@ pub fn Logbook.flights(self) -> List<Flight> { @movements.map((id, _) => @flight
 // Every moment at which something starts or ends, in order.
 fn Logbook.events(self) -> List<Moment> {
   periods = @flights().map(flight => flight.standby)
+    + @postings.map(posting => posting.period)
     + @station.vehicles.values().flat_map(vehicle => copy vehicle.away)
     + @station.firefighters.values().flat_map(person => person.shifts + person.away)
   Set.of(periods.map(each => each.starts_at) + periods.map(each => each.ends_at)).keys().sorted()
@@ -49,6 +52,8 @@ pub fn Logbook.pieces(self, whole: Period) -> List<Period> {
     + [whole.ends_at]
   List.filled_by(cuts.size - 1, n => Period { starts_at: cuts[n], ends_at: cuts[n + 1] })
 }
+
+pub fn Logbook.score(self, at: Moment) -> Score { best_score(@station, @postings, @flights(), at) }
 
 pub fn Logbook.is_covered(self, flight: Flight) -> Bool {
   flights = @flights()
@@ -195,6 +200,30 @@ fn Logbook.add_firefighter(edit self, chief: TestClient, edit rng: random.Rng) {
   }
 
   @station.firefighters[id] = person
+}
+
+// Most people are posted for most of the time, to one vehicle after another.
+pub fn Logbook.post_crews(edit self, chief: TestClient, edit rng: random.Rng) {
+  for firefighter_id, person in @station.firefighters {
+    var starts_at = random_moment(edit rng) - 60h
+    for _ in 0..3 {
+      vehicle_id = rng.choice(@station.vehicles.keys()) else panic("a drawn airport has vehicles")
+      period = Period { starts_at, ends_at: starts_at + 1h * (20 + rng.below(40)) }
+      starts_at = period.ends_at + [0s, 1us, 1h, 6h][rng.below(4)]
+      crew: List<Int> = [firefighter_id]
+      body = json.object()
+        .put("firefighter_ids", crew)
+        .put("starts_at", period.starts_at)
+        .put("ends_at", period.ends_at)
+      reply = chief.post("/vehicles/{vehicle_id}/postings", body.finish())
+      if @station.vehicles[vehicle_id].seats.any(seat => person.qualifications.has(seat)) {
+        expect reply.status() == 201
+        @postings.push(Posting { vehicle_id, firefighter_id, period })
+      } else {
+        expect reply.text_at("code") == "not_qualified"
+      }
+    }
+  }
 }
 
 fn Logbook.add_flight(edit self, chief: TestClient, edit rng: random.Rng) {

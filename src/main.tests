@@ -780,6 +780,8 @@ test "posted crews stay put, though the reserve carries more" {
     expect crews_of_the_day() == ["06:00-18:00 1:AB 2:CD"]
     expect reported("/assignments", "protection") == [amounts(2, 15_000, 1000)]
     expect reported("/assignments", "moves") == ["[]"]
+    expect reported("/coverage", "lowest") == List.filled(2, amounts(2, 15_000, 1000))
+    expect reported("/coverage", "most_moved") == ["0", "0"] and short_flights().is_empty()
 
     for id in 1..=4 { expect chief().delete("/postings/{id}").status() == 204 }
     expect reported("/assignments", "protection") == [amounts(2, 21_000, 1400)]
@@ -801,6 +803,7 @@ test "one person is moved, and only while a flight needs it" {
     ]
     expect reported("/assignments", "moves")
       == ["[]", "[]", one_move(cal, crash_2, crash_1), "[]", "[]"]
+    expect reported("/coverage", "most_moved") == ["0", "1"] and short_flights().is_empty()
   })
 }
 
@@ -830,6 +833,7 @@ test "a flight that's short anyway gets the most protection, with the fewest mov
     expect reported("/assignments", "moves") == ["[]", one_move(cal, crash_2, reserve), "[]"]
     expect reported("/shortfalls", "shortfalls.0.provided") == [amounts(2, 21_000, 1400)]
     expect reported("/shortfalls", "shortfalls.0.missing") == [amounts(1, 3000, 0)]
+    expect reported("/shortfalls", "most_moved") == ["1"]
   })
 }
 
@@ -864,6 +868,24 @@ test "drawn bookings are taken just when the model allows, and leave no flight s
     entered.set_levels(chief(), edit rng)
     for _ in 0..3 {
       audit.check_reports(chief(), entered, entered.random_question(edit rng))
+    }
+  })
+}
+
+test "with drawn postings, bookings are taken as before and the reports agree with the model" (
+  seed: u32,
+) {
+  set_time_limit(120s)
+  with_server(() => {
+    var rng = random.new(seed)
+    var entered = logbook.enter_random_airport(chief(), edit rng)
+    entered.post_crews(chief(), edit rng)
+    for _ in 0..4 {
+      asked = entered.random_question(edit rng)
+      booking = entered.random_booking(asked, edit rng)
+      expected = if entered.book(booking) { 201 } else { 409 }
+      expect booking.send(chief()).status() == expected
+      audit.check_reports(chief(), entered, asked)
     }
   })
 }

@@ -10,7 +10,7 @@ import ./choice { are_moves_of, assigned, is_covered, keep_cover, postings_at }
 import ./coverage { Finding }
 import ./inputs { Span }
 import ./period { Period }
-import ./rules { can_stand_by, is_during, is_total_of, share_a_moment }
+import ./rules { are_enough, can_stand_by, is_during, is_total_of, share_a_moment }
 import ./station { Crew, Flight, Move, Posting, Protection, Station }
 import ./timeline
 
@@ -84,6 +84,7 @@ data FlightReport is Json {
   standby: Period,
   required: Protection,
   lowest: Protection,
+  most_moved: Int,
   is_covered: Bool,
   shortfalls: List<Shortfall>,
 }
@@ -123,11 +124,14 @@ fn reports_of(known: Airport, asked: Period) -> List<FlightReport> {
     }
   }
 
-  // A flight is called covered just when the crews that /assignments shows are always enough.
-  claim every report in result { report.has_right_verdict(known.station, known.flights()) }
+  // A flight is called covered just when the crews that /assignments shows are always enough, and
+  // just when it would be covered with no postings.
+  claim every report in result {
+    report.has_right_verdict(known.station, known.postings, known.flights())
+  }
 
   var reports = List<FlightReport>()
-  for finding in coverage.assess(known.station, known.flights(), asked) {
+  for finding in coverage.assess(known.station, known.postings, known.flights(), asked) {
     reports.push(report_of(finding, known))
   }
 
@@ -140,16 +144,31 @@ spec fn FlightReport.is_about(self, scheduled: Scheduled) -> Bool {
     and @required == scheduled.flight.required
 }
 
-spec fn FlightReport.has_right_verdict(self, station: Station, flights: [Flight]) -> Bool {
+spec fn FlightReport.has_right_verdict(
+  self,
+  station: Station,
+  postings: [Posting],
+  flights: [Flight],
+) -> Bool {
   flight = Flight { standby: @standby, required: @required }
-  @is_covered == every moment: Moment {
+  with_no_postings = every moment: Moment {
     if is_during(moment, @standby) { is_covered(station, flights, flight, moment) }
   }
+
+  as_assigned = every moment: Moment {
+    if is_during(moment, @standby) {
+      crews = assigned(station, postings, flights, moment)
+      can_stand_by(station, crews, moment) and are_enough(station, crews, flight)
+    }
+  }
+
+  @is_covered == with_no_postings and @is_covered == as_assigned
 }
 
 fn report_of(finding: Finding, known: Airport) -> FlightReport {
-  claim if finding.is_true_of(known.station, known.flights()) {
-    result.has_right_verdict(known.station, known.flights())
+  claim if finding.is_true_of(known.station, known.flights())
+      and finding.fits_assigned_crews(known.station, known.postings, known.flights()) {
+    result.has_right_verdict(known.station, known.postings, known.flights())
   } by {
     if finding.shortfalls.first() is some(first) {
       prove is_during(first.period.starts_at, first.period)
@@ -163,6 +182,7 @@ fn report_of(finding: Finding, known: Airport) -> FlightReport {
     standby: scheduled.flight.standby,
     required,
     lowest: finding.lowest,
+    most_moved: finding.most_moved,
     is_covered: finding.shortfalls.is_empty(),
     shortfalls: finding.shortfalls.map(shortfall => Shortfall {
       period: Flat(shortfall.period),

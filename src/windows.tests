@@ -39,7 +39,7 @@ test "taking a whole window leaves no flight that it touches short" (seed: u32) 
   (given, flights) = (random_station(edit rng), random_flights(edit rng))
   for spared in resources_of(given) {
     for window in find(given, flights, spared, random_period(edit rng)) {
-      findings = coverage.assess(sent_away(given, spared, window), flights, window)
+      findings = coverage.assess(sent_away(given, spared, window), [], flights, window)
       expect findings.all(finding => finding.shortfalls.is_empty())
     }
   }
