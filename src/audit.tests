@@ -6,7 +6,7 @@ import ./inspection { inspect }
 import ./logbook { Booking, Logbook, path_of }
 import ./period { Period }
 import ./samples { falls_in, is_enough, level, moves_of, provided, resources_of, score_of }
-import ./station { Crew, Move, Protection }
+import ./station { Crew, Move, Protection, Resource }
 
 data Assignment is Json {
   period: Flat<Period>,
@@ -29,8 +29,8 @@ data FlightReport is Json {
 }
 
 // Returns the reply's items, as JSON.
-fn ask(client: TestClient, path: Str, asked: Period) -> Text {
-  client.get("{path}?from={asked.starts_at}&until={asked.ends_at}").json_at("items")
+fn ask(client: TestClient, path: Str, asked: Period, more: Str = "") -> Text {
+  client.get("{path}?from={asked.starts_at}&until={asked.ends_at}{more}").json_at("items")
 }
 
 // Each flight that's short, with the least that it's given.
@@ -56,9 +56,23 @@ pub fn check_reports(client: TestClient, entered: Logbook, asked: Period) {
   check_assignments(client, entered, asked)
   check_coverage(client, entered, asked)
   for spared in resources_of(entered.station) {
-    expect json.decode<List<Period>>(ask(client, "{path_of(spared)}/windows", asked))
-      == entered.windows(spared, asked).filter(window => window.ends_at - window.starts_at >= 1m)
+    check_windows(client, entered, asked, spared, none)
+    if entered.postings.is_empty() { continue }
+    for max_moves in 0..=1 { check_windows(client, entered, asked, spared, max_moves) }
   }
+}
+
+fn check_windows(
+  client: TestClient,
+  entered: Logbook,
+  asked: Period,
+  spared: Resource,
+  max_moves: Int?,
+) {
+  limit = if max_moves is some(most) { "&max_moves={most}" } else { "" }
+  expect json.decode<List<Period>>(ask(client, "{path_of(spared)}/windows", asked, limit))
+    == entered.windows(spared, asked, max_moves)
+      .filter(window => window.ends_at - window.starts_at >= 1m)
 }
 
 fn check_assignments(client: TestClient, entered: Logbook, asked: Period) {

@@ -61,7 +61,12 @@ pub fn Logbook.is_covered(self, flight: Flight) -> Bool {
     .all(piece => is_enough(provided(@station, flights, piece.starts_at), flight.required))
 }
 
-pub fn Logbook.windows(self, spared: Resource, asked: Period) -> List<Period> {
+pub fn Logbook.windows(
+  self,
+  spared: Resource,
+  asked: Period,
+  max_moves: Int? = none,
+) -> List<Period> {
   flights = @flights()
   short = flights.filter(flight => not @is_covered(flight)).map(flight => flight.standby)
   rest = sent_away(@station, spared, asked)
@@ -70,6 +75,10 @@ pub fn Logbook.windows(self, spared: Resource, asked: Period) -> List<Period> {
     at = piece.starts_at
     if not is_present(@station, spared, at) or falls_in(short, at) { continue }
     if not can_cover_all(rest, flights, at) { continue }
+    if max_moves is some(most) and best_score(rest, @postings, flights, at).moved > most {
+      continue
+    }
+
     if edit found.last() is some(last) and last.ends_at == at {
       last = Period { starts_at: last.starts_at, ends_at: piece.ends_at }
     } else {

@@ -788,6 +788,23 @@ test "posted crews stay put, though the reserve carries more" {
   })
 }
 
+test "windows can be limited to the times when few enough people would be moved" {
+  with_server(() => {
+    open_posted_station()
+    training = "/firefighters/{ada}"
+    expect windows_of(training) == ["06:00-18:00"]
+    expect windows_of(training, "&max_moves=1") == ["06:00-18:00"]
+    expect windows_of(training, "&max_moves=0") == ["06:00-09:45", "10:15-18:00"]
+    expect windows_of(training, "&max_moves=0&minutes=240") == ["10:15-18:00"]
+
+    service = "/vehicles/{crash_1}/windows?{span("06:00", "18:00")}"
+    expect periods_in(chief().get("{service}&max_moves=0")) == ["06:00-18:00"]
+    for limit in ["-1", "0.5", ""] {
+      expect chief().get("{service}&max_moves={limit}").status() == 400
+    }
+  })
+}
+
 test "one person is moved, and only while a flight needs it" {
   with_server(() => {
     open_posted_station()

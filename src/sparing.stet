@@ -8,8 +8,9 @@ import ./airport { Airport }
 import ./choice { is_safe_to_book }
 import ./inputs { Span }
 import ./period { Period }
+import ./rules { is_during }
 import ./station { Resource }
-import ./windows
+import ./windows { sparing_moves_at_most }
 
 pub fn add_routes(edit router: http.Router<Text>) {
   router.read("GET /vehicles/:id/windows", list_vehicle_windows)
@@ -17,9 +18,12 @@ pub fn add_routes(edit router: http.Router<Text>) {
 }
 
 type Minutes = Int where it >= 1
+type Moves = Int where it >= 0
 
-// How long the job takes. Shorter windows are left out.
-data Job is http.Query { minutes: Minutes = 1 }
+// How long the job takes, and how many people may be moved during it.
+data Job { minutes: Minutes = 1, max_moves: Moves? = none }
+Job is http.Query { null_is_none = false }
+
 data Offers is Json { items: List<Period> }
 
 fn list_vehicle_windows(
@@ -45,7 +49,9 @@ fn list_firefighter_windows(
 fn offer(request: http.Request, spared: Resource, asked: Period, job: Job) -> Offers {
   claim if succeeds {
     any airport.load(_, loaded) returned known {
-      loaded == asked and result.are_safe(known, spared)
+      loaded == asked
+        and result.are_safe(known, spared)
+        and result.move_few_enough(known, spared, asked, job)
     }
   }
 
@@ -55,13 +61,21 @@ fn offer(request: http.Request, spared: Resource, asked: Period, job: Job) -> Of
   offers = request.compute(() => offers_of(known, spared, asked, job))
   prove offers == offers_of(known, spared, asked, job)
   prove offers.are_safe(known, spared)
+  prove offers.move_few_enough(known, spared, asked, job)
   offers
 }
 
 fn offers_of(known: Airport, spared: Resource, asked: Period, job: Job) -> Offers {
   claim result.are_safe(known, spared)
+  claim result.move_few_enough(known, spared, asked, job)
 
-  found = windows.find(known.station, known.flights(), spared, asked)
+  disruptive = if job.max_moves is some(most) {
+    windows.times_moving_more(most, known.station, known.postings, known.flights(), spared, asked)
+  } else {
+    []
+  }
+
+  found = windows.find(known.station, known.flights(), spared, asked, avoided: disruptive)
   Offers { items: found.filter(window => window.duration() >= 1m * job.minutes) }
 }
 
@@ -69,5 +83,31 @@ spec fn Offers.are_safe(self, known: Airport, spared: Resource) -> Bool {
   opaque
   every window in @items {
     is_safe_to_book(known.station, known.flights(), spared, window)
+  }
+}
+
+spec fn Offers.move_few_enough(
+  self,
+  known: Airport,
+  spared: Resource,
+  asked: Period,
+  job: Job,
+) -> Bool {
+  opaque
+  most = job.max_moves else return true
+  every window in @items {
+    every moment: Moment {
+      if is_during(moment, window) {
+        sparing_moves_at_most(
+          most,
+          known.station,
+          known.postings,
+          known.flights(),
+          spared,
+          asked,
+          moment,
+        )
+      }
+    }
   }
 }

@@ -1,18 +1,24 @@
 // Finds when a vehicle or a firefighter can be spared.
 part proofs/windows
 
-import ./choice { is_covered, is_safe_to_book }
+import ./choice { is_covered, is_safe_to_book, moves_at_most }
 import ./coverage
 import ./period { Period }
 import ./rules {
   can_do_without, can_stand_by, is_after_booking, is_at_least, is_total_of, is_during, is_there,
   share_a_moment,
 }
-import ./station { Flight, Resource, Station }
+import ./station { Flight, Posting, Resource, Station }
 import ./timeline { Spell }
 
-// Returns the longest windows in `period`, in order.
-pub fn find(station: Station, flights: [Flight], spared: Resource, period: Period) -> List<Period> {
+// Returns the longest windows in `period` that have no moment of `avoided`, in order.
+pub fn find(
+  station: Station,
+  flights: [Flight],
+  spared: Resource,
+  period: Period,
+  avoided: [Period] = [],
+) -> List<Period> {
   // At each moment of a window, one assignment that leaves them out covers every flight on standby.
   claim every window in result {
     every moment: Moment {
@@ -49,11 +55,55 @@ pub fn find(station: Station, flights: [Flight], spared: Resource, period: Perio
     }
   }
 
+  claim every window in result {
+    every other in avoided { not share_a_moment(window, other) }
+  }
+
+  claim every window in result {
+    period.starts_at <= window.starts_at and window.ends_at <= period.ends_at
+  }
+
   period.without(
     times_needed(station, flights, spared, period)
       + coverage.standby_of_short_flights(station, flights, period)
       + times_absent(station, spared, period)
+      + avoided
   )
+}
+
+// Returns the times in `period` when sparing them would move more than `most` people.
+pub fn times_moving_more(
+  most: Int,
+  station: Station,
+  postings: [Posting],
+  flights: [Flight],
+  spared: Resource,
+  period: Period,
+) -> List<Period> {
+  claim every moment: Moment {
+    if is_during(moment, period) {
+      sparing_moves_at_most(most, station, postings, flights, spared, period, moment)
+        or any time in result { is_during(moment, time) }
+    }
+  }
+
+  spells = timeline.assign(station.with_booking(spared, period), postings, flights, period)
+  spells.filter(spell => spell.moves.size > most).map(spell => spell.period)
+}
+
+pub spec fn sparing_moves_at_most(
+  most: Int,
+  station: Station,
+  postings: [Posting],
+  flights: [Flight],
+  spared: Resource,
+  period: Period,
+  moment: Moment,
+) -> Bool {
+  any booked: Station {
+    is_after_booking(booked, station, spared, period)
+      and moves_at_most(most, booked, postings, flights, moment)
+  }
 }
 
 fn times_needed(
