@@ -25,7 +25,7 @@ def call(method, path, body=None):
     )
     try:
         with urllib.request.urlopen(request, timeout=60) as reply:
-            return reply.status, json.load(reply)
+            return reply.status, None if reply.status == 204 else json.load(reply)
     except urllib.error.HTTPError as reply:
         return reply.code, reply.read()
 
@@ -40,10 +40,10 @@ def at(minutes):
     return (datetime(2027, 3, 1) + timedelta(minutes=minutes)).strftime("%Y-%m-%dT%H:%M:%S.000Z")
 
 
-def report(path):
+def report(path, more=""):
     began = time.monotonic()
-    items = ok("GET", f"{path}?from={at(0)}&until={at(DAYS * 1440)}")["items"]
-    print(f"{path}: {len(items)} items in {time.monotonic() - began:.1f} s", flush=True)
+    items = ok("GET", f"{path}?from={at(0)}&until={at(DAYS * 1440)}{more}")["items"]
+    print(f"{path}{more}: {len(items)} items in {time.monotonic() - began:.1f} s", flush=True)
     return items
 
 
@@ -128,6 +128,25 @@ def check_bookings(short_before):
     assert status == 409 and b"no_window" in reply, (status, reply)
 
 
+def check_postings():
+    """Each watch is posted to ten of the vehicles."""
+    def cover():
+        return [item["shortfalls"] for item in report("/coverage")], report("/vehicles/1/windows")
+
+    before, saved = cover(), []
+    for vehicle in range(1, 11):
+        saved += ok("POST", f"/vehicles/{vehicle}/postings", {
+            "firefighter_ids": [1 + n for n in range(WATCHES * WATCH_SIZE) if 1 + n // WATCHES % 10 == vehicle],
+            "starts_at": at(0), "ends_at": at(DAYS * 1440),
+        })["items"]
+
+    assert cover() == before
+    assert any(spell["moves"] for spell in report("/assignments"))
+    assert report("/vehicles/1/windows", "&max_moves=0") not in ([], before[1])
+    for posting in saved:
+        assert call("DELETE", f"/postings/{posting['id']}")[0] == 204
+
+
 def stagger_shifts():
     """Everyone arrives and leaves at a second of their own, so the crews change far more often."""
     page = ok("GET", "/shifts?limit=500")
@@ -159,6 +178,7 @@ try:
     enter_station()
     enter_flights()
     check_bookings(check_reports())
+    check_postings()
     stagger_shifts()
     check_fleet_of_one_make()
 finally:

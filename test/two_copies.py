@@ -1,5 +1,5 @@
 #!/usr/bin/env python3
-"""Races bookings through two copies of the built program that share one database."""
+"""Races bookings and postings through two copies of the built program that share one database."""
 import json
 import os
 import subprocess
@@ -53,13 +53,40 @@ def enter_airport():
     })
 
 
-def book(path, hour, port):
-    booking = {"starts_at": at(hour), "ends_at": at(hour + 1), "reason": "planned"}
+def attempt(method, path, body, port):
     try:
-        call("POST", f"{path}/bookings", booking, port)
-        return "booked"
+        call(method, path, body, port)
+        return "saved"
     except urllib.error.HTTPError as reply:
         return json.load(reply).get("code", f"status {reply.code}")
+
+
+def book(path, hour, port):
+    booking = {"starts_at": at(hour), "ends_at": at(hour + 1), "reason": "planned"}
+    return attempt("POST", f"{path}/bookings", booking, port)
+
+
+def posting_request(crew, hour, first_hour=None):
+    """Makes a request to post the crew for an hour, or to move a posting there from `first_hour`."""
+    period = {"starts_at": at(hour), "ends_at": at(hour + 1)}
+    if first_hour is None:
+        return "POST", "/vehicles/1/postings", {"firefighter_ids": crew, **period}
+    earlier = call(*posting_request([min(crew)], first_hour))["items"][0]
+    return "PATCH", f"/postings/{earlier['id']}", period
+
+
+def race_postings(pool):
+    """Both requests add postings, for one crew in opposite orders, or one or both change a posting."""
+    crew = [call("POST", "/firefighters", {"name": "Ann", "qualifications": ["panther"]})["id"] for _ in range(5)]
+    for hour in range(HOURS):
+        requests = [
+            posting_request(crew, hour, hour - HOURS if hour % 3 > 0 else None),
+            posting_request(crew[::-1], hour, hour - 2 * HOURS if hour % 3 > 1 else None),
+        ]
+        answers = sorted(pool.map(lambda request, port: attempt(*request, port), requests, PORTS))
+        assert answers == ["already_posted", "saved"], (hour, answers)
+        posted = [item["firefighter_id"] for item in call("GET", f"/postings?from={at(hour)}")["items"]]
+        assert sorted(posted) in (crew, crew[:1]), (hour, posted)
 
 
 servers = [
@@ -73,7 +100,8 @@ try:
     with ThreadPoolExecutor(2) as pool:
         for hour in range(HOURS):
             answers = sorted(pool.map(book, ["/vehicles/1", "/firefighters/2"], [hour, hour], PORTS))
-            assert answers == ["booked", "no_window"], (hour, answers)
+            assert answers == ["no_window", "saved"], (hour, answers)
+        race_postings(pool)
     assert call("GET", f"/shortfalls?from={at(0)}&until={at(HOURS)}")["items"] == []
 finally:
     for server in servers:
