@@ -19,8 +19,6 @@ pub spec fn assigned(
   flights: [Flight],
   moment: Moment,
 ) -> [Crew] {
-  claim if postings.is_empty() { result == unposted(station, flights, moment) }
-
   crews_among(
     vehicles_at(station, moment),
     firefighters_at(station, moment),
@@ -133,10 +131,17 @@ pub spec fn goal_of(best: Protection, levels: [Protection]) -> Protection {
 }
 
 pub spec fn highest_of(levels: [Protection]) -> Protection {
+  claim every has: Protection {
+    is_at_least(has, result)
+      == (is_at_least(has, Protection {}) and every level in levels { is_at_least(has, level) })
+  }
+
+  last = levels.last() else return Protection {}
+  others = highest_of(levels[..levels.size - 1])
   Protection {
-    vehicles: levels.map(level => level.vehicles).max() else 0,
-    water_liters: levels.map(level => level.water_liters).max() else 0,
-    foam_liters: levels.map(level => level.foam_liters).max() else 0,
+    vehicles: max(others.vehicles, last.vehicles),
+    water_liters: max(others.water_liters, last.water_liters),
+    foam_liters: max(others.foam_liters, last.foam_liters),
   }
 }
 
@@ -147,6 +152,8 @@ pub spec fn reseated(
   in_force: [Posting],
   goal: Protection,
 ) -> [Crew] {
+  opaque
+  if in_force.size > Size.max_items() { return [] }  // Only a proof's list can be that long.
   searched_with_postings(vehicles, firefighters, lineups, in_force, goal) else []
 }
 

@@ -4,6 +4,7 @@ import ./choice {
   vehicles_at,
 }
 import ./crewing { Lineup }
+import ./rules { is_move }
 import ./station { Crew, Move, Posting, Protection, ReadyFirefighter, ReadyVehicle, Station }
 
 // `postings` are those in force. `found` keeps each goal's crews, since many flights share a level.
@@ -55,29 +56,43 @@ pub fn Muster.crews_for(edit self, levels: [Protection]) -> List<Crew> {
 fn highest(levels: [Protection]) -> Protection {
   claim result == highest_of(levels)
 
-  Protection {
-    vehicles: levels.map(level => level.vehicles).max() else 0,
-    water_liters: levels.map(level => level.water_liters).max() else 0,
-    foam_liters: levels.map(level => level.foam_liters).max() else 0,
+  var most = Protection {}
+  for done, level in levels {
+    invariant most == highest_of(levels[..done])
+
+    most = Protection {
+      vehicles: max(most.vehicles, level.vehicles),
+      water_liters: max(most.water_liters, level.water_liters),
+      foam_liters: max(most.foam_liters, level.foam_liters),
+    }
   }
+
+  most
 }
 
 pub fn Muster.moves_in(self, crews: [Crew]) -> List<Move> {
   claim are_moves_of(result, @postings, crews)
 
-  var moves = List<Move>()
-  for posting in @postings {
-    for crew in crews {
-      if crew.vehicle_id != posting.vehicle_id
-          and crew.firefighter_ids.has(posting.firefighter_id) {
-        moves.push_unique(Move {
-          firefighter_id: posting.firefighter_id,
-          from_vehicle_id: posting.vehicle_id,
+  var moves = Set<Move>()
+  for done, crew in crews {
+    invariant every move: Move { moves.has(move) == is_move(move, @postings, crews[..done]) }
+
+    for seen, posting in @postings {
+      invariant every move: Move {
+        moves.has(move)
+          == (is_move(move, @postings, crews[..done]) or is_move(move, @postings[..seen], [crew]))
+      }
+
+      Posting { firefighter_id, vehicle_id, .. } = posting
+      if vehicle_id != crew.vehicle_id and crew.firefighter_ids.has(firefighter_id) {
+        moves.add(Move {
+          firefighter_id,
+          from_vehicle_id: vehicle_id,
           to_vehicle_id: crew.vehicle_id,
         })
       }
     }
   }
 
-  moves.sorted_by(move => move.firefighter_id)
+  moves.keys().sorted_by(move => move.firefighter_id)
 }

@@ -76,6 +76,14 @@ fn offers_of(known: Airport, spared: Resource, asked: Period, job: Job) -> Offer
   }
 
   found = windows.find(known.station, known.flights(), spared, asked, avoided: disruptive)
+  prove every window in found {
+    every moment: Moment {
+      if is_during(moment, window) {
+        is_during(moment, asked) and every time in disruptive { not is_during(moment, time) }
+      }
+    }
+  }
+
   Offers { items: found.filter(window => window.duration() >= 1m * job.minutes) }
 }
 

@@ -152,7 +152,8 @@ fn propose(
       panic("the postings change a flight's cover")
     }
 
-    proof choice.order_of_levels_is_ignored(muster.lineups, levels, choice.levels_at(flights, now))
+    proof choice.chosen_crews_are_assigned(station, postings, flights, now, levels)
+    prove muster.is_at(station, postings, now)
     prove crews == assigned(station, postings, flights, now)
     prove keep_cover(crews, station, flights, now)
     prove every moment: Moment {

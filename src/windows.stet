@@ -87,7 +87,19 @@ pub fn times_moving_more(
     }
   }
 
-  spells = timeline.assign(station.with_booking(spared, period), postings, flights, period)
+  booked = station.with_booking(spared, period)
+  spells = timeline.assign(booked, postings, flights, period)
+  prove every spell in spells {
+    every moment: Moment {
+      if is_during(moment, spell.period) and spell.moves.size <= most {
+        sparing_moves_at_most(most, station, postings, flights, spared, period, moment)
+      }
+    }
+  } by {
+    prove moves_at_most(most, booked, postings, flights, moment)
+    this_booking_will_do(most, station, booked, postings, flights, spared, period, moment)
+  }
+
   spells.filter(spell => spell.moves.size > most).map(spell => spell.period)
 }
 
@@ -100,6 +112,7 @@ pub spec fn sparing_moves_at_most(
   period: Period,
   moment: Moment,
 ) -> Bool {
+  opaque
   any booked: Station {
     is_after_booking(booked, station, spared, period)
       and moves_at_most(most, booked, postings, flights, moment)
