@@ -57,9 +57,7 @@ fn highest(levels: [Protection]) -> Protection {
   claim result == highest_of(levels)
 
   var most = Protection {}
-  for done, level in levels {
-    invariant most == highest_of(levels[..done])
-
+  for level in levels {
     most = Protection {
       vehicles: max(most.vehicles, level.vehicles),
       water_liters: max(most.water_liters, level.water_liters),

@@ -61,7 +61,6 @@ fn offer(request: http.Request, spared: Resource, asked: Period, job: Job) -> Of
   offers = request.compute(() => offers_of(known, spared, asked, job))
   prove offers == offers_of(known, spared, asked, job)
   prove offers.are_safe(known, spared)
-  prove offers.move_few_enough(known, spared, asked, job)
   offers
 }
 

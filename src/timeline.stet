@@ -87,8 +87,16 @@ pub fn assign(
       }
     }
 
+    invariant every spell in spells {
+      from = spell.period.starts_at
+      are_assigned(spell.crews, spell.moves, station, postings, flights, from, spell.period.ends_at)
+    }
+
     span = Period { starts_at, ends_at: until }
     protection = inspect(station, crews, span) else panic("the proposed crews break a rule")
+
+    // Each spell begins where the last proposal ended, so it has its own proposal's moments.
+    prove are_assigned(crews, moves, station, postings, flights, span.starts_at, span.ends_at)
     spells.push(Spell { period: span, crews, moves, protection })
     starts_at = until
   }

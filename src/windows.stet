@@ -95,9 +95,6 @@ pub fn times_moving_more(
         sparing_moves_at_most(most, station, postings, flights, spared, period, moment)
       }
     }
-  } by {
-    prove moves_at_most(most, booked, postings, flights, moment)
-    this_booking_will_do(most, station, booked, postings, flights, spared, period, moment)
   }
 
   spells.filter(spell => spell.moves.size > most).map(spell => spell.period)

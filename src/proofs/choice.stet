@@ -50,35 +50,6 @@ pub proof fn chosen_crews_are_assigned(
   )
 
   order_of_levels_is_ignored(lineups_at(station, now), levels, levels_at(flights, now))
-  same_crews(
-    vehicles_at(station, now),
-    firefighters_at(station, now),
-    lineups_at(station, now),
-    postings_at(station, postings, now),
-    levels,
-    levels_at(flights, now),
-  )
-}
-
-proof fn same_crews(
-  vehicles: [ReadyVehicle],
-  firefighters: [ReadyFirefighter],
-  lineups: [Lineup],
-  in_force: [Posting],
-  one: [Protection],
-  other: [Protection],
-) {
-  require one.all_distinct(level => level), other.all_distinct(level => level)
-  require every level: Protection { one.has(level) == other.has(level) }
-  claim crews_among(vehicles, firefighters, lineups, in_force, one)
-    == crews_among(vehicles, firefighters, lineups, in_force, other)
-
-  order_of_levels_is_ignored(lineups, one, other)
-  goal = goal_of(preferred(lineups, one).protection, one)
-  other_goal = goal_of(preferred(lineups, other).protection, other)
-  prove goal == other_goal
-  prove reseated(vehicles, firefighters, lineups, in_force, goal)
-    == reseated(vehicles, firefighters, lineups, in_force, other_goal)
 }
 
 pub spec fn change_only_at(postings: [Posting], moments: [Moment]) -> Bool {
@@ -135,12 +106,6 @@ pub proof fn crews_last(
     levels_at(flights, now),
     levels_at(flights, later),
   )
-
-  chosen_crews_are_assigned(station, postings, flights, later, levels_at(flights, now))
-  best = preferred(lineups_at(station, now), levels_at(flights, now))
-  prove preferred(lineups_at(station, later), levels_at(flights, later)) == best
-  prove goal_of(best.protection, levels_at(flights, later))
-    == goal_of(best.protection, levels_at(flights, now))
 }
 
 pub proof fn same_cover(

@@ -141,18 +141,3 @@ proof fn booking_is_safe(station: Station, flights: [Flight], spared: Resource, 
     choice.same_cover(station, booked, flights, flight, moment)
   }
 }
-
-proof fn this_booking_will_do(
-  most: Int,
-  station: Station,
-  booked: Station,
-  postings: [Posting],
-  flights: [Flight],
-  spared: Resource,
-  period: Period,
-  moment: Moment,
-) {
-  require is_after_booking(booked, station, spared, period)
-  require moves_at_most(most, booked, postings, flights, moment)
-  claim sparing_moves_at_most(most, station, postings, flights, spared, period, moment)
-}
