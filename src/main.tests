@@ -76,6 +76,11 @@ test "nobody but a chief learns anything of an account or its token" {
       id = created(chief().post("/accounts", `{"name":"deputy","role":"chief"}`))
       chief().post("/accounts/{id}/token", "")
     })
+
+    // The library can't make up a request for this route.
+    vehicle = add_vehicle("Crash 1", 1, 1, ["driver"])
+    driver = add_firefighter("Ann", ["driver"])
+    for other in others { _ = post_crew(other, vehicle, [driver], "06:00", "18:00") }
   })
 }
 
