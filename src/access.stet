@@ -166,8 +166,8 @@ pub fn firefighter_bookings_for(_: WatchOfficer) -> Writable<Bookings, Everyone>
   Bookings.rows().restrict_to("firefighter_id is not null")
 }
 
-// A booking is canceled by the trade that makes it.
-pub fn bookings_to_cancel(
+// A booking is changed or canceled by the trade that makes it.
+pub fn bookings_to_change(
   caller: SignedIn<Text>,
   is_of_vehicle: Bool,
 ) -> Writable<Bookings, Everyone> {

@@ -5,7 +5,7 @@ import format { Flat }
 import json { Json }
 import sql { Everyone, Row, Writable }
 import server/db { Db, Page, Tx }
-import server/http { Created, SignedIn }
+import server/http { Created, Patch, SignedIn }
 import server/row
 import server/row_ids { Id }
 import server/verbs { Verbs }
@@ -19,6 +19,7 @@ import ./windows
 
 pub fn add_routes(edit router: http.Router<Text>) {
   router.read("GET /bookings", list_bookings)
+  router.change("PATCH /bookings/:id", change_booking)
   router.change("DELETE /bookings/:id", cancel_booking)
 
   // These plan inside their transaction, which for a long booking at a busy airport takes seconds.
@@ -75,9 +76,7 @@ fn book(
   period = inputs.plannable(new.period.value)
   known = airport.load(edit tx, period)
   if not known.station.has(spared) { fail error.not_found() }
-  if not is_in_window(known, spared, period) {
-    fail error.conflict("That period isn't inside a window.", code: "no_window")
-  }
+  if not is_in_window(known, spared, period) { fail no_window() }
 
   save(edit tx, bookings, spared, period, new.reason)
 }
@@ -88,6 +87,10 @@ fn is_in_window(known: Airport, spared: Resource, period: Period) -> Bool {
   }
 
   windows.find(known.station, known.flights(), spared, period) == [period]
+}
+
+fn no_window() -> error.Error {
+  error.conflict("That period isn't inside a window.", code: "no_window")
 }
 
 // A claim in main.stet says when this may be called.
@@ -107,12 +110,28 @@ fn save(
     """))
 }
 
+fn change_booking(
+  caller: SignedIn<Text>,
+  edit tx: Tx,
+  id: Int,
+  patch: Patch<NewBooking>,
+) -> Booking {
+  before = error.found(tx.find<Booking>(access.bookings(), id))
+  bookings = access.bookings_to_change(caller, is_of_vehicle: before.vehicle_id is not none)
+  wanted = patch.applied_to(NewBooking { period: before.period, reason: before.reason })
+  if not wanted.period.value.without([before.period.value]).is_empty() { fail no_window() }
+
+  after = Booking { ..before, period: wanted.period, reason: wanted.reason }
+  tx.save(bookings, before, after)
+  after
+}
+
 fn cancel_booking(caller: SignedIn<Text>, edit tx: Tx, id: Int) {
   claim never uses Db.write except [Tx.delete]
 
   booking = error.found(tx.find<Booking>(access.bookings(), id))
   tx.delete(
-    access.bookings_to_cancel(caller, is_of_vehicle: booking.vehicle_id is not none),
+    access.bookings_to_change(caller, is_of_vehicle: booking.vehicle_id is not none),
     booking,
   )
 }

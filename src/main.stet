@@ -37,7 +37,7 @@ claim before bookings.save(_, _, spared, period, _) inside bookings.book {
 // No other route can write a booking.
 claim never uses access.vehicle_bookings_for except [bookings.book_vehicle]
 claim never uses access.firefighter_bookings_for except [bookings.book_firefighter]
-claim never uses access.bookings_to_cancel except [bookings.cancel_booking]
+claim never uses access.bookings_to_change except [bookings.change_booking, bookings.cancel_booking]
 
 fn add_routes(edit router: http.Router<Text>) {
   accounts.add_routes(edit router)

@@ -506,8 +506,8 @@ test "no window is offered in a standby period that turns short after the search
 
 // ## Bookings
 
-fn book(client: TestClient, path: Str, from: Str, until: Str) -> Reply {
-  body = json.object().put("starts_at", at(from)).put("ends_at", at(until)).put("reason", "planned")
+fn book(client: TestClient, path: Str, from: Str, until: Str, reason: Str = "planned") -> Reply {
+  body = json.object().put("starts_at", at(from)).put("ends_at", at(until)).put("reason", reason)
   client.post("{path}/bookings", body.finish())
 }
 
@@ -856,6 +856,128 @@ test "a flight that's short anyway gets the most protection, with the fewest mov
     expect reported("/shortfalls", "shortfalls.0.provided") == [amounts(2, 21_000, 1400)]
     expect reported("/shortfalls", "shortfalls.0.missing") == [amounts(1, 3000, 0)]
     expect reported("/shortfalls", "most_moved") == ["1"]
+  })
+}
+
+// ## Changing a booking
+
+const pump_test: Str = "/bookings/1"
+
+// The flights at 10:00 and 12:00 take any two vehicles, and Crash 1 is booked from 09:00 to 13:00.
+fn open_booked_station() {
+  set_level(7, 2, 12_000, 700)
+  _ = add_vehicle("Crash 1", 9000, 600, ["driver"])
+  _ = add_vehicle("Crash 2", 6000, 400, ["driver"])
+  _ = add_vehicle("Reserve", 12_000, 800, ["driver"])
+  for name in ["Ada", "Ben", "Cal"] {
+    _ = created(post_shift(chief(), add_firefighter(name, ["driver"]), "06:00", "18:00"))
+  }
+
+  _ = (add_flight("AB 10", "10:00", 7), add_flight("AB 12", "12:00", 7))
+  _ = add_booking("/vehicles/{crash_1}", "09:00", "13:00", "pump test")
+}
+
+// Returns the booking's path.
+fn add_booking(path: Str, from: Str, until: Str, reason: Str) -> Text {
+  "/bookings/{created(book(chief(), path, from, until, reason))}"
+}
+
+fn moving_to(from: Str, until: Str) -> Text {
+  json.object().put("starts_at", at(from)).put("ends_at", at(until)).finish()
+}
+
+// Each booking, as in "09:00-13:00 pump test".
+fn all_bookings() -> List<Text> {
+  reply = chief().get("/bookings")
+  var listed = periods_in(reply)
+  for n, edit booking in listed { booking.add(" " + reply.text_at("items.{n}.reason")) }
+  listed
+}
+
+test "a truck that's wanted back early covers the next flight" {
+  with_server(() => {
+    open_booked_station()
+    _ = created(post_outage(chief(), crash_2, "08:00"))
+    expect reported("/shortfalls", "shortfalls.0.missing") == List.filled(2, amounts(1, 0, 0))
+    short_before = reported("/shortfalls", "shortfalls")
+
+    expect chief().patch(pump_test, ending("11:00")).status() == 200
+    expect short_flights() == ["AB 10"]
+    expect reported("/coverage", "shortfalls") == [short_before[0], "[]"]
+    expect reported("/coverage", "lowest")[1] == amounts(2, 21_000, 1400)
+    expect chief().patch(pump_test, `{"reason":"new pump"}`).status() == 200
+    expect all_bookings() == ["09:00-11:00 new pump"]
+  })
+}
+
+test "a booking is cut short at either end, though its truck has broken or its shift has gone" {
+  with_server(() => {
+    open_booked_station()
+    course = add_booking("/firefighters/{ada}", "09:00", "13:00", "first aid")
+    _ = created(post_outage(chief(), crash_1, "08:00"))
+    expect chief().delete("/shifts/1").status() == 204
+    for path in [pump_test, course] {
+      for change in [moving_to("09:30", "13:00"), moving_to("10:00", "12:00"), `{"reason":"cut"}`] {
+        expect chief().patch(path, change).status() == 200
+      }
+    }
+
+    expect all_bookings() == ["10:00-12:00 cut", "10:00-12:00 cut"]
+  })
+}
+
+test "a bad change gets the refusal that a new booking would, and changes nothing" {
+  with_server(() => {
+    open_booked_station()
+    before = chief().get("/bookings").body
+    whole = `{"starts_at":"2027-03-02T09:00:00Z","ends_at":"2027-03-02T13:00:00Z","reason":"x"}`
+    for (field, value) in [
+      ("ends_at", `"2027-03-02T09:00:00Z"`),
+      ("starts_at", `"2027-03-02T13:00:00Z"`),
+      ("starts_at", "null"),
+      ("ends_at", "null"),
+      ("reason", "null"),
+      ("reason", `""`),
+      ("reason", `"\u0000"`),
+      ("vehicle_id", "2"),
+      ("firefighter_id", "null"),
+      ("id", "1"),
+      ("period", `{}`),
+    ] {
+      changed = chief().patch(pump_test, with_field(`{}`, field, value))
+      made = chief().post("/firefighters/{ada}/bookings", with_field(whole, field, value))
+      expect (field, value, changed.status()) == (field, value, 400)
+      expect (field, value, changed.body) == (field, value, made.body)
+    }
+
+    for body in ["null", "[]", ""] { expect chief().patch(pump_test, body).status() == 400 }
+    expect chief().patch("/bookings/99", `{}`).status() == 404
+    expect chief().get("/bookings").body == before
+  })
+}
+
+fn with_field(object: Str, field: Str, value: Str) -> Text {
+  var fields = json.decode<Map<Text, json.Tree>>(object)
+  fields[field] = json.decode<json.Tree>(value)
+  json.encode(fields)
+}
+
+test "a booking is changed by whoever may cancel it" {
+  with_server(() => {
+    open_booked_station()
+    course = add_booking("/firefighters/{ada}", "14:00", "16:00", "first aid")
+    for (role, on_truck, on_course) in [
+      (Role.mechanic, 200, 403),
+      (Role.watch_officer, 403, 200),
+      (Role.scheduler, 403, 403),
+      (Role.chief, 200, 200),
+    ] {
+      client = hire(role.name, role)
+      for change in [json.object().put("reason", role.name).finish(), `{}`] {
+        expect client.patch(pump_test, change).status() == on_truck
+        expect client.patch(course, change).status() == on_course
+      }
+    }
   })
 }
 
