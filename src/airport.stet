@@ -1,8 +1,9 @@
 // Reads what the planner needs from the database, in one transaction.
 import json { Json }
-import sql { Row }
+import sql { Row, Rows }
 import server/db { Tx }
-import ./access
+import server/row_ids { Id }
+import ./access { Bookings }
 import ./inputs { Liters }
 import ./levels { Level }
 import ./period { Period }
@@ -18,7 +19,7 @@ pub fn Airport.flights(self) -> List<Flight> { @schedule.map(scheduled => schedu
 
 // Returns all that bears on `period`. A flight that's on standby then is judged on the whole of its
 // standby period, so this reads further on each side, by the longest of those.
-pub fn load(edit tx: Tx, period: Period) -> Airport {
+pub fn load(edit tx: Tx, period: Period, leaving_out: Id<Bookings>? = none) -> Airport {
   by_category =
     Map.of(tx.all<Level>("select * from {access.levels()}"), level => (Int(level.category), level))
   longest = by_category
@@ -35,10 +36,13 @@ pub fn load(edit tx: Tx, period: Period) -> Airport {
     order by scheduled_at, id
     """)
 
+  var bookings = access.bookings()
+  if leaving_out is some(id) { bookings = bookings.where("id <> {id}") }
+
   Airport {
     station: Station {
-      vehicles: load_vehicles(edit tx, horizon),
-      firefighters: load_firefighters(edit tx, horizon),
+      vehicles: load_vehicles(edit tx, horizon, bookings),
+      firefighters: load_firefighters(edit tx, horizon, bookings),
       levels: by_category.map((_, level) => required_by(level)),
     },
     postings: tx.all<Posting>("""
@@ -77,7 +81,7 @@ data FirefighterRow is Row { id: Int, qualifications: List<Text> }
 // A period of the vehicle or the firefighter that has this id.
 data PeriodOf is Row { id: Int, period: Period }
 
-fn load_vehicles(edit tx: Tx, horizon: Period) -> Map<Int, Vehicle> {
+fn load_vehicles(edit tx: Tx, horizon: Period, bookings: Rows<Bookings>) -> Map<Int, Vehicle> {
   var vehicles = Map<Int, Vehicle>()
   for VehicleRow { id, water_liters, foam_liters, seats } in tx.all<VehicleRow>(
     "select * from {access.vehicles()} order by id"
@@ -90,15 +94,19 @@ fn load_vehicles(edit tx: Tx, horizon: Period) -> Map<Int, Vehicle> {
     from {access.outages()}
     where starts_at < {horizon.ends_at} and (ends_at is null or ends_at > {horizon.starts_at})
     """)
-  bookings = tx.all<PeriodOf>("""
-    select vehicle_id as id, starts_at, ends_at from {access.bookings()}
+  booked = tx.all<PeriodOf>("""
+    select vehicle_id as id, starts_at, ends_at from {bookings}
     where vehicle_id is not null and starts_at < {horizon.ends_at} and ends_at > {horizon.starts_at}
     """)
-  for away in outages + bookings { vehicles[away.id].away.push(away.period) }
+  for away in outages + booked { vehicles[away.id].away.push(away.period) }
   vehicles
 }
 
-fn load_firefighters(edit tx: Tx, horizon: Period) -> Map<Int, Firefighter> {
+fn load_firefighters(
+  edit tx: Tx,
+  horizon: Period,
+  bookings: Rows<Bookings>,
+) -> Map<Int, Firefighter> {
   var firefighters = Map<Int, Firefighter>()
   for FirefighterRow { id, qualifications } in tx.all<FirefighterRow>(
     "select id, qualifications from {access.firefighters()} order by id"
@@ -112,11 +120,11 @@ fn load_firefighters(edit tx: Tx, horizon: Period) -> Map<Int, Firefighter> {
     """)
   for shift in shifts { firefighters[shift.id].shifts.push(shift.period) }
 
-  bookings = tx.all<PeriodOf>("""
-    select firefighter_id as id, starts_at, ends_at from {access.bookings()}
+  booked = tx.all<PeriodOf>("""
+    select firefighter_id as id, starts_at, ends_at from {bookings}
     where firefighter_id is not null
       and starts_at < {horizon.ends_at} and ends_at > {horizon.starts_at}
     """)
-  for away in bookings { firefighters[away.id].away.push(away.period) }
+  for away in booked { firefighters[away.id].away.push(away.period) }
   firefighters
 }

@@ -19,13 +19,13 @@ import ./windows
 
 pub fn add_routes(edit router: http.Router<Text>) {
   router.read("GET /bookings", list_bookings)
-  router.change("PATCH /bookings/:id", change_booking)
   router.change("DELETE /bookings/:id", cancel_booking)
 
   // These plan inside their transaction, which for a long booking at a busy airport takes seconds.
   router.with(http.Options { cpu: 20s }, planning => {
     planning.change("POST /vehicles/:id/bookings", book_vehicle)
     planning.change("POST /firefighters/:id/bookings", book_firefighter)
+    planning.change("PATCH /bookings/:id", change_booking)
   })
 }
 
@@ -37,6 +37,11 @@ data Booking is Json, Row {
   firefighter_id: Int?,
   period: Flat<Period>,
   reason: Text,
+}
+
+fn Booking.spared(self) -> Resource {
+  if @vehicle_id is some(id) { return :vehicle(id) }
+  :firefighter(@firefighter_id else panic("the table requires a vehicle or a firefighter"))
 }
 
 fn list_bookings(_: SignedIn<Text>, since: Since, paging: Paging) -> Page<Booking> {
@@ -119,11 +124,19 @@ fn change_booking(
   before = error.found(tx.find<Booking>(access.bookings(), id))
   bookings = access.bookings_to_change(caller, is_of_vehicle: before.vehicle_id is not none)
   wanted = patch.applied_to(NewBooking { period: before.period, reason: before.reason })
-  if not wanted.period.value.without([before.period.value]).is_empty() { fail no_window() }
+  if not can_change(edit tx, before, wanted.period.value) { fail no_window() }
 
   after = Booking { ..before, period: wanted.period, reason: wanted.reason }
   tx.save(bookings, before, after)
   after
+}
+
+fn can_change(edit tx: Tx, booking: Booking, wanted: Period) -> Bool {
+  held = booking.period.value
+  if held.contains(wanted) { return true }
+
+  known = airport.load(edit tx, inputs.plannable(wanted), leaving_out: booking.id)
+  windows.allow_change(known.station, known.flights(), booking.spared(), held, wanted)
 }
 
 fn cancel_booking(caller: SignedIn<Text>, edit tx: Tx, id: Int) {

@@ -894,6 +894,122 @@ fn all_bookings() -> List<Text> {
   listed
 }
 
+fn windows_on_shift(vehicle: Int) -> List<Text> {
+  periods_in(chief().get("/vehicles/{vehicle}/windows?{span("06:00", "18:00")}"))
+}
+
+fn expect_no_window(path: Str, change: Str) {
+  before = chief().get("/bookings").body
+  reply = chief().patch(path, change)
+  expect reply.status() == 409 and reply.text_at("code") == "no_window"
+  expect chief().get("/bookings").body == before
+}
+
+test "a booking slips, and the reports go by its new period" {
+  with_server(() => {
+    open_booked_station()
+    reply = chief().patch(pump_test, moving_to("09:30", "13:30"))
+    expect reply.status() == 200
+    expect reply.body
+      == json.object()
+        .put("id", 1)
+        .put("vehicle_id", crash_1)
+        .put("starts_at", at("09:30"))
+        .put("ends_at", at("13:30"))
+        .put("reason", "pump test")
+        .finish()
+    expect chief().get("/bookings").json_at("items") == "[{reply.body}]"
+    expect periods_in(chief().get("/assignments?{span("06:00", "18:00")}"))
+      == ["06:00-09:30", "09:30-13:30", "13:30-18:00"]
+    expect reported("/assignments", "protection")
+      == [amounts(3, 27_000, 1800), amounts(2, 18_000, 1200), amounts(3, 27_000, 1800)]
+    expect windows_on_shift(crash_1) == ["06:00-09:30", "13:30-18:00"]
+  })
+}
+
+test "a change keeps whatever it leaves out" {
+  with_server(() => {
+    open_booked_station()
+    expect chief().patch(pump_test, ending("16:00")).status() == 200
+    expect all_bookings() == ["09:00-16:00 pump test"]
+    renamed = chief().patch(pump_test, `{"reason":"new pump"}`)
+    same = chief().patch(pump_test, `{}`)
+    expect same.status() == 200 and same.body == renamed.body
+    expect all_bookings() == ["09:00-16:00 new pump"]
+  })
+}
+
+test "a booking moves to another day, and may last all of 31 days" {
+  with_server(() => {
+    open_booked_station()
+    expect windows_on_shift(crash_2) == ["06:00-09:45", "10:15-11:45", "12:15-18:00"]
+    next_day = moving_to("09:00", "13:00").replace("03-02", "03-03")
+    expect chief().patch(pump_test, next_day).status() == 200
+    expect windows_on_shift(crash_2) == ["06:00-18:00"]
+    expect chief().patch(pump_test, `{"ends_at":"2027-04-03T09:00:00Z"}`).status() == 200
+  })
+}
+
+test "a course runs long, but not past the end of the shift" {
+  with_server(() => {
+    open_booked_station()
+    course = add_booking("/firefighters/{ada}", "14:00", "16:00", "first aid")
+    expect chief().patch(course, ending("18:00")).status() == 200
+    expect_no_window(course, with_field(ending("18:01"), "reason", `"exam"`))
+    expect all_bookings() == ["09:00-13:00 pump test", "14:00-18:00 first aid"]
+  })
+}
+
+test "a booking grows up to the next booking or an outage, and no further" {
+  with_server(() => {
+    open_booked_station()
+    _ = add_booking("/vehicles/{crash_1}", "15:00", "16:00", "tires")
+    expect_no_window(pump_test, ending("15:01"))
+    expect chief().patch(pump_test, ending("15:00")).status() == 200
+    expect all_bookings() == ["09:00-15:00 pump test", "15:00-16:00 tires"]
+
+    add_outage(crash_1, "07:00", "08:00")
+    expect_no_window(pump_test, moving_to("07:59", "10:00"))
+    expect chief().patch(pump_test, moving_to("08:00", "10:00")).status() == 200
+  })
+}
+
+fn add_outage(vehicle: Int, from: Str, until: Str) {
+  id = created(post_outage(chief(), vehicle, from))
+  expect chief().patch("/outages/{id}", ending(until)).status() == 200
+}
+
+test "a booking can't gain time that a flight needs, at either end or by moving away" {
+  with_server(() => {
+    open_booked_station()
+    _ = (add_flight("AB 7", "07:00", 7), add_flight("AB 15", "15:00", 7))
+    _ = add_booking("/vehicles/{crash_2}", "06:00", "08:00", "tires")
+    _ = add_booking("/vehicles/{reserve}", "14:00", "16:00", "tires")
+    for (from, until) in [("07:14", "14:45"), ("07:15", "14:46"), ("15:00", "15:01")] {
+      expect_no_window(pump_test, moving_to(from, until))
+    }
+
+    expect chief().patch(pump_test, moving_to("07:15", "14:45")).status() == 200
+    expect short_flights().is_empty()
+  })
+}
+
+test "a booking that has become unsafe may gain quiet time, but none of a short flight's" {
+  with_server(() => {
+    open_booked_station()
+    add_outage(crash_2, "08:00", "09:50")
+    expect chief().patch(pump_test, moving_to("08:00", "14:00")).status() == 200
+    expect chief().patch(pump_test, ending("10:00")).status() == 200
+    expect short_flights() == ["AB 10"]
+    expect_no_window(pump_test, ending("10:01"))
+    expect_no_window(pump_test, moving_to("09:49", "10:01"))
+
+    // This gives up all the time in which the flight was short.
+    expect chief().patch(pump_test, moving_to(each("09:50", "10:05"), "11:00")).status() == 200
+    expect short_flights().is_empty()
+  })
+}
+
 test "a truck that's wanted back early covers the next flight" {
   with_server(() => {
     open_booked_station()
@@ -934,6 +1050,8 @@ test "a bad change gets the refusal that a new booking would, and changes nothin
     for (field, value) in [
       ("ends_at", `"2027-03-02T09:00:00Z"`),
       ("starts_at", `"2027-03-02T13:00:00Z"`),
+      ("ends_at", `"2027-04-02T09:01:00Z"`),
+      ("ends_at", `"+010000-01-01T00:00:01Z"`),
       ("starts_at", "null"),
       ("ends_at", "null"),
       ("reason", "null"),

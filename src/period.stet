@@ -15,6 +15,10 @@ pub fn Period.overlaps(self, other: Period) -> Bool {
   @starts_at < other.ends_at and other.starts_at < @ends_at
 }
 
+pub fn Period.contains(self, other: Period) -> Bool {
+  @starts_at <= other.starts_at and other.ends_at <= @ends_at
+}
+
 pub fn Period.within(self, other: Period) -> Period {
   require @overlaps(other)
 

@@ -71,6 +71,24 @@ pub fn find(
   )
 }
 
+// Whether all the time that a booking would gain is inside a window, once it has let go of what it
+// gives up. `station` leaves that booking out.
+pub fn allow_change(
+  station: Station,
+  flights: [Flight],
+  spared: Resource,
+  held: Period,
+  wanted: Period,
+) -> Bool {
+  trimmed = if held.overlaps(wanted) {
+    station.with_booking(spared, held.within(wanted))
+  } else {
+    station
+  }
+
+  wanted.without([held]).all(gain => find(trimmed, flights, spared, gain) == [gain])
+}
+
 // Returns the times in `period` when sparing them would move more than `most` people.
 pub fn times_moving_more(
   most: Int,
