@@ -276,3 +276,45 @@ pub fn Logbook.book(edit self, booking: Booking) -> Bool {
   @station = sent_away(@station, booking.spared, booking.period)
   true
 }
+
+// Each end stays, moves a little or a lot, or goes to about when something else starts or ends.
+pub fn Logbook.random_change(self, held: Period, edit rng: random.Rng) -> Period {
+  var ends: List<Moment> = [held.starts_at, held.ends_at]
+  for edit end in ends {
+    end = match rng.below(4) {
+      0 => end
+      1 => end - random_length(edit rng)
+      2 => end + random_length(edit rng)
+      else => (rng.choice(@events()) else end) + random_nudge(edit rng)
+    }
+  }
+
+  ends.sort()
+  if ends[0] == ends[1] { held } else { Period { starts_at: ends[0], ends_at: ends[1] } }
+}
+
+// Returns the status for giving a booking this period. At each moment that it gains, they have to
+// be there to be spared, and each flight on standby has to be covered once it's changed.
+pub fn Logbook.change(edit self, held: Booking, period: Period) -> Int {
+  if period.ends_at - period.starts_at > 24h * 31 { return 400 }
+
+  var after = copy self
+  edit away = match held.spared {
+    :vehicle(id) => after.station.vehicles[id].away
+    :firefighter(id) => after.station.firefighters[id].away
+  }
+
+  position = away.find(held.period) else panic("it was booked")
+  away[position] = period
+  for piece in @pieces(period) {
+    at = piece.starts_at
+    if falls_in([held.period], at) { continue }
+    if not is_present(@station, held.spared, at) { return 409 }
+    for flight in @flights() {
+      if falls_in([flight.standby], at) and not after.is_covered(flight) { return 409 }
+    }
+  }
+
+  @station = after.station
+  200
+}

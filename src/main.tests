@@ -12,6 +12,7 @@ import server/test_db
 import server/two_worlds
 import ./audit
 import ./logbook
+import ./period { Period }
 import ./samples
 import ./station { Crew }
 
@@ -1149,6 +1150,37 @@ test "with drawn postings, bookings are taken as before and the reports agree wi
       expect booking.send(chief()).status() == expected
       audit.check_reports(chief(), entered, asked)
     }
+  })
+}
+
+test "drawn changes are saved just when the model allows, and leave no more flights short" (
+  seed: u32,
+) {
+  set_time_limit(120s)
+  with_server(() => {
+    var rng = random.new(seed)
+    var entered = logbook.enter_random_airport(chief(), edit rng)
+    var bookings = Map<Int, logbook.Booking>()
+    for _ in 0..8 {
+      booking = entered.random_booking(entered.random_question(edit rng), edit rng)
+      if entered.book(booking) { bookings[created(booking.send(chief()))] = booking }
+    }
+
+    // New levels can make a booking unsafe.
+    entered.set_levels(chief(), edit rng)
+    for id, edit booking in bookings {
+      for _ in 0..4 {
+        short_before = audit.short_flights(chief()).map(short => short.0)
+        period = entered.random_change(booking.period, edit rng)
+        expected = entered.change(booking, period)
+        expect chief().patch("/bookings/{id}", json.encode(period)).status() == expected
+        if expected == 200 { booking.period = period }
+        expect json.decode<Period>(chief().patch("/bookings/{id}", `{}`).body) == booking.period
+        expect audit.short_flights(chief()).all(short => short_before.has(short.0))
+      }
+    }
+
+    audit.check_reports(chief(), entered, entered.random_question(edit rng))
   })
 }
 

@@ -1,8 +1,8 @@
 import random
 import tasks
 import ./samples {
-  can_cover_all, falls_in, hour, hours, is_present, level, on_duty, random_flights, random_period,
-  random_station, resources_of, sent_away, station_of, truck,
+  can_cover_all, falls_in, hour, hours, is_enough, is_present, level, on_duty, provided,
+  random_flights, random_period, random_station, resources_of, sent_away, station_of, truck,
 }
 import ./station { Firefighter, Vehicle }
 
@@ -57,6 +57,49 @@ test "every hour that the model can spare is offered" (seed: u32) {
     is_safe = List.filled_by(12, hour)
       .all(at => not falls_in(touched, at) or can_cover_all(reduced, flights, at))
     if is_safe and is_present(given, spared, hour(n)) { expect falls_in(offered, hour(n)) }
+  }
+}
+
+// They're there in each hour that's gained, and the flights in those hours end up covered.
+fn model_allows(
+  given: Station,
+  flights: [Flight],
+  spared: Resource,
+  held: Period,
+  wanted: Period,
+) -> Bool {
+  (day, changed) = (List.filled_by(12, hour), sent_away(given, spared, wanted))
+  gained = day.filter(at => falls_in([wanted], at) and not falls_in([held], at))
+  touched = flights.filter(flight => gained.any(at => falls_in([flight.standby], at)))
+  gained.all(at => is_present(given, spared, at)) and touched.all(flight => {
+    standby = day.filter(at => falls_in([flight.standby], at))
+    standby.all(at => is_enough(provided(changed, flights, at), flight.required))
+  })
+}
+
+test "a change is allowed just when the model allows it" (seed: u32) {
+  var rng = random.new(seed)
+  (given, flights) = (random_station(edit rng), random_flights(edit rng))
+  for spared in resources_of(given) {
+    (held, wanted) = (random_period(edit rng), random_period(edit rng))
+    expect allow_change(given, flights, spared, held, wanted)
+      == model_allows(given, flights, spared, held, wanted)
+  }
+}
+
+// The answer then hangs on whether the booking keeps that hour, which drawn stations seldom show.
+test "each change is judged as in the model, when a flight needs the truck for just one hour" {
+  flights = [Flight { standby: hours(6, 11), required: level(1, 4, 1) }]
+  var periods = List<Period>()
+  for until in 5..=12 {
+    for from in 4..until { periods.push(hours(from, until)) }
+  }
+
+  for held in periods {
+    for wanted in periods {
+      expect allow_change(sample, flights, :vehicle(1), held, wanted)
+        == model_allows(sample, flights, :vehicle(1), held, wanted)
+    }
   }
 }
 
