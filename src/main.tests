@@ -1100,6 +1100,65 @@ test "a booking is changed by whoever may cancel it" {
   })
 }
 
+test "of a change and another change or booking at once, each safe alone, only one is taken" {
+  with_server(() => {
+    open_booked_station()
+    _ = add_flight("AB 15", "15:00", 7)
+    tires = add_booking("/vehicles/{crash_2}", "16:00", "17:00", "tires")
+    is_new = each(false, true)
+    statuses = simulate(only: [], () => {
+      tasks.map_index(2, n => match n {
+        0 => chief().patch(pump_test, ending("15:30")).status()
+        _ if is_new => book(chief(), "/vehicles/{crash_2}", "14:30", "15:30").status()
+        else => chief().patch(tires, moving_to("14:30", "15:30")).status()
+      })
+    })
+
+    expect statuses == [200, 409] or statuses == [409, if is_new { 201 } else { 200 }]
+    expect short_flights().is_empty()
+  })
+}
+
+test "two changes to one booking at once both take effect, unless they'd leave it no time" {
+  with_server(() => {
+    open_booked_station()
+    from = each("10:00", "12:00")
+    changes = [json.object().put("starts_at", at(from)).finish(), ending("11:00")]
+    statuses = simulate(only: [], () => {
+      tasks.map(changes, change => chief().patch(pump_test, change).status())
+    })
+
+    outcome = (statuses[0], statuses[1], periods_in(chief().get("/bookings"))[0])
+    if from == "10:00" {
+      expect outcome is (200, 200, "10:00-11:00")
+    } else {
+      expect outcome is (200, 400, "12:00-13:00") | (400, 200, "09:00-11:00")
+    }
+  })
+}
+
+test "a change is saved whole or not at all, whatever fails" {
+  with_server(() => {
+    open_booked_station()
+    change = with_field(moving_to("09:30", "13:30"), "reason", `"new pump"`)
+    reply = simulate(() => chief().patch(pump_test, change))
+    saved = all_bookings()
+    expect saved == ["09:30-13:30 new pump"]
+      or (reply.end is not :status(200) and saved == ["09:00-13:00 pump test"])
+  })
+}
+
+test "a booking from before the limit on years can still be cut short" {
+  inserts: Sql = """
+    insert into vehicle values (1, 'Crash 1', 6000, 400, array['driver']);
+    insert into booking values (1, 1, null, '12027-03-02 09:00Z', '12027-03-02 13:00Z', 'pump test')
+    """
+  test_db.run(main, database.Migrations.steps, inserts: [inserts], () => {
+    expect chief().patch(pump_test, `{"ends_at":"+012027-03-02T11:00:00Z"}`).status() == 200
+    expect chief().patch(pump_test, `{"ends_at":"+012027-03-02T12:00:00Z"}`).status() == 400
+  })
+}
+
 // ## Drawn airports
 
 test "a drawn airport's reports agree with the model" (seed: u32) {
@@ -1217,7 +1276,8 @@ fn set_up_staff(name: Str) -> Customer {
   _ = created(post_outage(mechanic, vehicle, "17:00"))
   _ = created(scheduler.post("/flights", flight_body("{name} 1", "10:00", 7)))
   expect import_flights([flight_body("{name} 2", "11:00", 7)]).status() == 200
-  _ = created(book(mechanic, "/vehicles/{vehicle}", "07:00", "08:00"))
+  service = created(book(mechanic, "/vehicles/{vehicle}", "07:00", "08:00"))
+  expect mechanic.patch("/bookings/{service}", ending("08:30")).status() == 200
   _ = created(book(officer, "/firefighters/{firefighter}", "07:00", "08:00"))
   for report in [
     "/assignments",

@@ -56,13 +56,17 @@ def wait_until_up():
     raise SystemExit("the server didn't start")
 
 
-def enter_station():
+def set_levels(most_vehicles=10):
     for category in range(1, 11):
+        vehicles = min(category, most_vehicles)
         ok("PUT", f"/levels/{category}", {
-            "vehicles": category, "water_liters": 10_000 * category, "foam_liters": 800 * category,
+            "vehicles": vehicles, "water_liters": 10_000 * vehicles, "foam_liters": 800 * vehicles,
             "standby_minutes_before": 15, "standby_minutes_after": 15,
         })
 
+
+def enter_station():
+    set_levels()
     for number in range(VEHICLES):
         ok("POST", "/vehicles", {
             "call_sign": f"Crash {number}",
@@ -128,6 +132,33 @@ def check_bookings(short_before):
     assert status == 409 and b"no_window" in reply, (status, reply)
 
 
+def check_changes():
+    """A recruit's course grows to the whole month at both ends, while another booking is cut short."""
+    month = {"starts_at": at(0), "ends_at": at(DAYS * 1440)}
+    recruit = ok("POST", "/firefighters", {"name": "Recruit", "qualifications": ["hose"]})
+    ok("POST", f"/firefighters/{recruit['id']}/shifts", month)
+    course = ok("POST", f"/firefighters/{recruit['id']}/bookings", {
+        "starts_at": at(15 * 1440 + 30), "ends_at": at(15 * 1440 + 90), "reason": "basic training",
+    })
+    path = f"/bookings/{course['id']}"
+    status, reply = call("PATCH", path, month)
+    assert status == 409 and b"no_window" in reply, (status, reply)
+
+    # It can only have the month while no flight is short.
+    set_levels(most_vehicles=3)
+    other = next(booking for booking in ok("GET", "/bookings")["items"] if booking != course)
+    began, end = time.monotonic(), datetime.fromisoformat(other["ends_at"][:-1])
+    with ThreadPoolExecutor(1) as pool:
+        growing = pool.submit(ok, "PATCH", path, month)
+        while not growing.done():
+            end -= timedelta(microseconds=1)
+            ok("PATCH", f"/bookings/{other['id']}", {"ends_at": end.isoformat() + "Z"})
+    assert growing.result() == {**course, **month}
+    print(f"a change to a whole month: {time.monotonic() - began:.1f} s", flush=True)
+    assert report("/shortfalls") == []
+    set_levels()
+
+
 def check_postings():
     """Each watch is posted to ten of the vehicles."""
     def cover():
@@ -178,6 +209,7 @@ try:
     enter_station()
     enter_flights()
     check_bookings(check_reports())
+    check_changes()
     check_postings()
     stagger_shifts()
     check_fleet_of_one_make()

@@ -66,6 +66,22 @@ def book(path, hour, port):
     return attempt("POST", f"{path}/bookings", booking, port)
 
 
+def race_changes(pool):
+    """One booking is moved onto each flight, while the other side's is moved there or made there."""
+    bookings = call("GET", "/bookings?limit=500")["items"]
+    assert len(bookings) == HOURS
+    for hour, booking in enumerate(bookings):
+        quiet = {"starts_at": at(hour + 0.5), "ends_at": at(hour + 1), "reason": "put off"}
+        whole = {**quiet, "starts_at": at(hour), "reason": "planned"}
+        call("PATCH", f"/bookings/{booking['id']}", quiet)
+        rival = "POST", "/firefighters/2/bookings" if "vehicle_id" in booking else "/vehicles/1/bookings"
+        if hour % 2:
+            rival = "PATCH", f"/bookings/{call(*rival, quiet)['id']}"
+        requests = [("PATCH", f"/bookings/{booking['id']}"), rival]
+        answers = sorted(pool.map(lambda request, port: attempt(*request, whole, port), requests, PORTS))
+        assert answers == ["no_window", "saved"], (hour, answers)
+
+
 def posting_request(crew, hour, first_hour=None):
     """Makes a request to post the crew for an hour, or to move a posting there from `first_hour`."""
     period = {"starts_at": at(hour), "ends_at": at(hour + 1)}
@@ -101,6 +117,7 @@ try:
         for hour in range(HOURS):
             answers = sorted(pool.map(book, ["/vehicles/1", "/firefighters/2"], [hour, hour], PORTS))
             assert answers == ["no_window", "saved"], (hour, answers)
+        race_changes(pool)
         race_postings(pool)
     assert call("GET", f"/shortfalls?from={at(0)}&until={at(HOURS)}")["items"] == []
 finally:
