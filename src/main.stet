@@ -78,6 +78,10 @@ fn main() {
   var opened = db.open_from_settings(db.all_serializable())
   opened.migrate<database.Migrations>()
 
+  // Changes to different bookings conflict, since Postgres scans so small a table. With the usual
+  // 16 tries, a request to cut one short could lose every time.
+  opened.max_attempts = 100
+
   cores.each(config.core_count(port), _ => {
     with Db = opened {
       http.serve(
