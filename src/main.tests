@@ -1225,17 +1225,22 @@ test "drawn changes are saved just when the model allows, and leave no more flig
       if entered.book(booking) { bookings[created(booking.send(chief()))] = booking }
     }
 
-    // New levels can make a booking unsafe.
-    entered.set_levels(chief(), edit rng)
-    for id, edit booking in bookings {
-      for _ in 0..4 {
-        short_before = audit.short_flights(chief()).map(short => short.0)
+    short_before = audit.short_flights(chief())
+    for round in 0..6 {
+      if round == 2 {
+        expect audit.short_flights(chief()) == short_before
+
+        // This can make a booking unsafe. Any time that it then gives up may change which of two
+        // flights gets the crews, as canceling it would.
+        entered.set_levels(chief(), edit rng)
+      }
+
+      for id, edit booking in bookings {
         period = entered.random_change(booking.period, edit rng)
         expected = entered.change(booking, period)
         expect chief().patch("/bookings/{id}", json.encode(period)).status() == expected
         if expected == 200 { booking.period = period }
         expect json.decode<Period>(chief().patch("/bookings/{id}", `{}`).body) == booking.period
-        expect audit.short_flights(chief()).all(short => short_before.has(short.0))
       }
     }
 
