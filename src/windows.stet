@@ -71,8 +71,8 @@ pub fn find(
   )
 }
 
-// Whether all the time that a booking would gain is inside a window, once it has let go of what it
-// gives up. `station` leaves that booking out.
+// A booking may gain time while they're there to be spared, unless that touches a flight which
+// would be short after the change. `station` leaves that booking out.
 pub fn allow_change(
   station: Station,
   flights: [Flight],
@@ -80,13 +80,14 @@ pub fn allow_change(
   held: Period,
   wanted: Period,
 ) -> Bool {
-  trimmed = if held.overlaps(wanted) {
-    station.with_booking(spared, held.within(wanted))
-  } else {
-    station
+  changed = station.with_booking(spared, wanted)
+  for gain in wanted.without([held]) {
+    barred = times_absent(station, spared, gain)
+      + coverage.standby_of_short_flights(changed, flights, gain)
+    if barred.any(time => time.overlaps(gain)) { return false }
   }
 
-  wanted.without([held]).all(gain => find(trimmed, flights, spared, gain) == [gain])
+  true
 }
 
 // Returns the times in `period` when sparing them would move more than `most` people.
