@@ -11,9 +11,10 @@ import server/row_ids { Id }
 import server/verbs { Verbs }
 import ./access { Bookings, Mechanic, WatchOfficer }
 import ./airport { Airport }
-import ./choice { is_safe_to_book }
+import ./choice { is_safe_to_book, is_safe_to_change }
 import ./inputs { Paging, Reason, Since }
 import ./period { Period }
+import ./rules { lies_within }
 import ./station { Resource }
 import ./windows
 
@@ -121,8 +122,19 @@ fn change_booking(
   id: Int,
   patch: Patch<NewBooking>,
 ) -> Booking {
+  claim never uses db.snapshot
+  claim never uses db.transaction
+  claim never uses Db.write except [Tx.save]
+  claim before Tx.save<Bookings, Everyone, Booking>(_, _, was, saved) {
+    not Tx.save called
+      and saved == Booking { ..was, period: saved.period, reason: saved.reason }
+      and can_change(_, was, saved.period.value) returned true
+  }
+
   before = error.found(tx.find<Booking>(access.bookings(), id))
   bookings = access.bookings_to_change(caller, is_of_vehicle: before.vehicle_id is not none)
+
+  // allow(slow-guard): a stored reason has at most 500 characters.
   wanted = patch.applied_to(NewBooking { period: before.period, reason: before.reason })
   if not can_change(edit tx, before, wanted.period.value) { fail no_window() }
 
@@ -132,6 +144,21 @@ fn change_booking(
 }
 
 fn can_change(edit tx: Tx, booking: Booking, wanted: Period) -> Bool {
+  claim if lies_within(wanted, booking.period.value) {
+    succeeds and result
+  } else if succeeds and result {
+    last airport.load(_, asked, left_out) returned known
+      and asked == wanted
+      and left_out == booking.id
+      and is_safe_to_change(
+        known.station,
+        known.flights(),
+        booking.spared(),
+        booking.period.value,
+        wanted,
+      )
+  }
+
   held = booking.period.value
   if held.contains(wanted) { return true }
 

@@ -7,6 +7,7 @@ import ./period { Period }
 import ./rules {
   are_enough, can_stand_by, is_after_booking, is_at_least, is_during, is_on_duty, is_serviceable,
   share_a_moment, is_ready, is_there, water_of, foam_of, is_in_force, is_move, protect_alike,
+  is_only_in,
 }
 import ./station {
   Crew, Flight, Move, Posting, Protection, ReadyFirefighter, ReadyVehicle, Resource, Station,
@@ -98,6 +99,52 @@ pub spec fn is_safe_to_book(
         }
       }
     }
+}
+
+// `station` leaves out a booking that goes from `held` to `wanted`. They're there to be spared in
+// the time that it gains, and each flight which that touches is then covered throughout its standby
+// period. No other flight loses its cover, except as it might by canceling the time that's given
+// up.
+pub spec fn is_safe_to_change(
+  station: Station,
+  flights: [Flight],
+  spared: Resource,
+  held: Period,
+  wanted: Period,
+) -> Bool {
+  (every moment: Moment {
+    if is_only_in(moment, wanted, held) { is_there(station, spared, moment) }
+  })
+    and every before: Station {
+      every after: Station {
+        if is_after_booking(before, station, spared, held)
+            and is_after_booking(after, station, spared, wanted) {
+          every flight in flights {
+            every moment: Moment {
+              if is_owed_cover(before, flights, flight, held, wanted, moment) {
+                is_covered(after, flights, flight, moment)
+              }
+            }
+          }
+        }
+      }
+    }
+}
+
+pub spec fn is_owed_cover(
+  before: Station,
+  flights: [Flight],
+  flight: Flight,
+  held: Period,
+  wanted: Period,
+  moment: Moment,
+) -> Bool {
+  is_touched = any gained: Moment {
+    is_only_in(gained, wanted, held) and is_during(gained, flight.standby)
+  }
+
+  had_cover = is_covered(before, flights, flight, moment) and not is_only_in(moment, held, wanted)
+  is_during(moment, flight.standby) and (is_touched or had_cover)
 }
 
 pub spec fn lineups_at(station: Station, moment: Moment) -> [Lineup] {

@@ -29,8 +29,9 @@ import ./sparing
 // that runs the transaction again after a conflict.
 claim before bookings.save(_, _, spared, period, _) inside bookings.book {
   not bookings.save called
-    and last airport.load(_, asked) returned known
+    and last airport.load(_, asked, left_out) returned known
     and asked == period
+    and left_out is none
     and is_safe_to_book(known.station, known.flights(), spared, period)
 }
 

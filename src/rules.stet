@@ -13,6 +13,14 @@ pub spec fn share_a_moment(one: Period, other: Period) -> Bool {
   max(one.starts_at, other.starts_at) < min(one.ends_at, other.ends_at)
 }
 
+pub spec fn lies_within(part: Period, whole: Period) -> Bool {
+  whole.starts_at <= part.starts_at and part.ends_at <= whole.ends_at
+}
+
+pub spec fn is_only_in(moment: Moment, one: Period, other: Period) -> Bool {
+  is_during(moment, one) and not is_during(moment, other)
+}
+
 pub spec fn is_serviceable(vehicle: Vehicle, moment: Moment) -> Bool {
   every period in vehicle.away { not is_during(moment, period) }
 }

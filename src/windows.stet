@@ -1,12 +1,12 @@
 // Finds when a vehicle or a firefighter can be spared.
 part proofs/windows
 
-import ./choice { is_covered, is_safe_to_book, moves_at_most }
+import ./choice { is_covered, is_safe_to_book, is_safe_to_change, moves_at_most }
 import ./coverage
 import ./period { Period }
 import ./rules {
   can_do_without, can_stand_by, is_after_booking, is_at_least, is_total_of, is_during, is_there,
-  share_a_moment,
+  share_a_moment, is_only_in,
 }
 import ./station { Flight, Posting, Resource, Station }
 import ./timeline { Spell }
@@ -80,13 +80,21 @@ pub fn allow_change(
   held: Period,
   wanted: Period,
 ) -> Bool {
+  claim if result { is_safe_to_change(station, flights, spared, held, wanted) }
+
   changed = station.with_booking(spared, wanted)
-  for gain in wanted.without([held]) {
+  gains = wanted.without([held])
+  for done, gain in gains {
+    invariant every earlier in gains[..done] {
+      is_safe_gain(station, changed, flights, spared, earlier)
+    }
+
     barred = times_absent(station, spared, gain)
       + coverage.standby_of_short_flights(changed, flights, gain)
     if barred.any(time => time.overlaps(gain)) { return false }
   }
 
+  proof change_is_safe(station, changed, flights, spared, held, wanted, gains)
   true
 }
 
