@@ -29,7 +29,7 @@
 - A window never touches a flight that is short anyway. A day with no flights entered counts as quiet, and has windows.
 - A firefighter is known by their record alone, so someone who is entered twice counts twice. So does a truck that's entered as "Crash 1" and "crash 1".
 - The tokens that a chief handed out still work after that chief is removed.
-- `/healthz` only says that the server is answering, even if the database is down. It answers 503 while a booking's check has run for over a second. At 20 seconds that booking fails with 500, and isn't saved.
+- `/healthz` only says that the server is answering, even if the database is down. It answers 503 while a booking's check has run for over a second. At 20 seconds that booking or change fails with 500, and isn't saved.
 - Outages, shifts, flights and levels are facts, so a change to one is saved even if it leaves a flight short. A booking that it makes unsafe stands until someone changes or cancels it, and the flight shows as a shortfall.
 - A booking is of one vehicle or one firefighter, for up to 31 days. Whoever may cancel it may change its times and its reason, and nothing else. Work that overruns, and can't be given more time, is recorded as an outage.
 - Any time that a changed booking gains has to be inside a window, worked out with the time that it gives up already free and the time that it keeps still booked. A change that gains no time isn't compared with any other record.
