@@ -1,0 +1,39 @@
+# Reviews
+
+## 2027-01-08, of 7f8364a
+I ran the built program on Postgres, on four cores, and found two bugs. Both need a large fleet. I saw no unsafe booking, wrong report or lost record.
+
+### Bugs
+Both use this station. Times are UTC, in 2027.
+- Category 7 needs 2 vehicles, 12,000 liters of water and 700 of foam, with 15 minutes of standby on each side. There's one flight at 10:00 on each day of March.
+- There are 20 vehicles. Vehicle i, from 1 to 20, carries 5,000 + 500i of water and 1,500 − 50i of foam, and has the seats `driver`, `turret` and `hose`.
+- There are 40 firefighters, on shift from 06:00 to 18:00 on each day of March. The odd ids have all three qualifications, and the even ids only `hose`. Nobody is posted.
+
+**1. A window is offered, but booking it gets 503 every time.**
+- Input: `GET /vehicles/1/windows` from March 1 to April 1 offers the whole month. Send that period to `POST /vehicles/1/bookings`, with nobody else calling.
+- Right answer: 201. README.md says that a booking inside a window is accepted, and NOTES.md gives its check 20 seconds.
+- What it did: 503 "it can't be done now" after about 6 s, on all four tries, and nothing was saved. 21 days got 503 after 4.1 s, and 14 days got 201 after 2.8 s. Every booking that I saw take between 4 and 15 s got 503, so the limit is about 3 s. On a faster machine, use the next case.
+- One day is enough if arrivals are staggered. Let firefighter k + 1 start k minutes early and leave k minutes late. All of March 1 is then offered, and booking it got 503 after 5.1 s.
+
+**2. Cutting a booking short can fail while one other caller tries such a booking.**
+- Input: vehicle 1 is booked for March. One caller keeps sending `PATCH /bookings/:id`, with `ends_at` a minute earlier each time. Another asks eight times, one after the other, to book vehicle 2 for March.
+- Right answer: 200 for every cut. The ticket and rule 12 say that a booking can always be cut short. README.md allows 503 only after 100 conflicts, and the other caller saved nothing.
+- What it did: two cuts got 503, of 17,054, and the slowest took 4.3 s. The next cut worked. So it's rare, and sending it again gets past it.
+
+### For the owner to decide
+README.md or NOTES.md names each of these gaps. I saw each one, and each could hurt.
+1. **Giving a truck back can leave more flights short.** Truck F carries 6,000 of water and 900 of foam, truck W carries 10,000 and 200, and there's one driver. W is booked from 09:00 to 13:00. Then three flights at 10:00 need one truck with 5,000 and 800, and one at 10:20 needs one with 9,000 and 100, with 15 minutes of standby on each side. The three are covered. Cut W's booking to end at 10:10, and all four are short: the driver is sent to W for a flight that's short anyway. Changing the end back gets `no_window`. With the fourth flight at 10:00, canceling the booking covers it at the cost of the other three. Should the choice count flights, and favor those that can be covered throughout?
+2. **A booking that leaves flights short can still grow.** In the ticket's case 4, with both flights short, extending it to 16:00 gets 200, with no word of them.
+3. **A day with no flights entered counts as quiet.** A truck can be booked for all of it, before its schedule has been imported.
+4. **Importing a delayed flight leaves it at its old time too,** so it needs cover twice.
+5. **A removed chief can keep their access,** through a token that they made for another chief's account.
+6. **No history is kept.** Removing two firefighters turned the flights that they had covered into shortfalls, and that goes for past days too.
+7. **Someone who is entered twice counts twice,** which can make a short flight look covered.
+8. **Reports can be slower than README.md suggests.** With the staggered shifts above, no postings and one flight a day, `/coverage` took 2.4 s for a day and 19 s for a week, and got 504 for the month.
+
+### What else I tried, and found right
+- 1,888 random stations, against a model of my own that tries every seating: 49,000 bookings and changes among new outages, flights and cancellations, with assignments, moves, coverage and windows.
+- Odd text, times and ids, nulls and unknown fields, the order of 404, 403 and 400, paging, a stranger, and repeated idempotency keys.
+- 150 pairs of changes that were each safe alone, raced across two copies. Just one of each pair was saved, and all were there after a kill and a restart.
+- Fleets of 8, 12 and 20 with staggered watches and postings, whose month's reports took at most half a second. A month of 160,000 flights took 3 s.
+- 24 requests for a month's `/shortfalls` over 77,500 flights, four at a time. None got the 500 that the last session saw once.
