@@ -1159,6 +1159,79 @@ test "a booking from before the limit on years can still be cut short" {
   })
 }
 
+// ## Crews for flights that are short
+
+// Both drivers are posted to Big, which is a little too small for the flight at 10:00.
+fn open_station_with_big_truck() {
+  set_level(7, 1, 12_000, 700)
+  big = add_vehicle("Big", 11_500, 800, ["driver", "driver"])
+  for n in 1..=2 {
+    _ = add_vehicle("Small {n}", 500, 30, ["driver"])
+    _ = created(post_shift(chief(), add_firefighter("Driver {n}", ["driver"]), "06:00", "18:00"))
+  }
+
+  expect post_crew(chief(), big, [1, 2], "06:00", "18:00").status() == 201
+  _ = add_flight("AB 1", "10:00", 7)
+}
+
+// Each shortfall of the shift, with the vehicles, water and foam that are missing, as in
+// "AB 1 09:45-10:15 0/500/0".
+fn all_shortfalls() -> List<Text> {
+  reply = chief().get("/shortfalls?{span("06:00", "18:00")}")
+  var found = List<Text>()
+  for n in 0..reply.int_at("items.size") {
+    (number, list) = (reply.text_at("items.{n}.flight.number"), "items.{n}.shortfalls")
+    for k, period in periods_in(reply, list) {
+      missing = ["vehicles", "water_liters", "foam_liters"].map(
+        measure => reply.json_at("{list}.{k}.missing.{measure}")
+      )
+      found.push("{number} {period} {missing.join("/")}")
+    }
+  }
+
+  found
+}
+
+test "a flight that's a little short keeps the big truck, with or without postings" {
+  with_server(() => {
+    open_station_with_big_truck()
+    expect all_shortfalls() == ["AB 1 09:45-10:15 0/500/0"]
+    expect reported("/shortfalls", "shortfalls.0.provided") == [amounts(1, 11_500, 800)]
+    expect reported("/shortfalls", "most_moved") == ["0"]
+
+    for id in 1..=2 { expect chief().delete("/postings/{id}").status() == 204 }
+    expect all_shortfalls() == ["AB 1 09:45-10:15 0/500/0"]
+    expect reported("/assignments", "protection")
+      == [amounts(2, 1000, 60), amounts(1, 11_500, 800), amounts(2, 1000, 60)]
+  })
+}
+
+test "more vehicles are crewed for a flight only if that covers it, or raises its share" {
+  with_server(() => {
+    open_station_with_big_truck()
+    for foam in [700, 0] {
+      set_level(7, 2, 12_000, foam)
+      expect all_shortfalls() == ["AB 1 09:45-10:15 1/500/0"]
+    }
+
+    set_level(7, 2, 1000, 60)
+    expect short_flights().is_empty() and reported("/coverage", "most_moved") == ["2"]
+  })
+}
+
+test "shares are rounded down, and a tie goes to the most water" {
+  with_server(() => {
+    set_level(7, 1, 10_000, 1000)
+    _ = (add_vehicle("X", 9500, 900, ["driver"]), add_vehicle("Y", 9090, 909, ["driver"]))
+    _ = created(post_shift(chief(), add_firefighter("Ann", ["driver"]), "06:00", "18:00"))
+    _ = add_flight("AB 1", "10:00", 7)
+    expect all_shortfalls() == ["AB 1 09:45-10:15 0/500/100"]
+
+    expect chief().patch("/vehicles/2", `{"water_liters":9100,"foam_liters":910}`).status() == 200
+    expect all_shortfalls() == ["AB 1 09:45-10:15 0/900/90"]
+  })
+}
+
 // ## Drawn airports
 
 test "a drawn airport's reports agree with the model" (seed: u32) {
