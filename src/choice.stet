@@ -275,10 +275,15 @@ pub spec fn is_unbeaten(lineup: Lineup, lineups: [Lineup], levels: [Protection])
   every other in lineups { not outranks(other.protection, lineup.protection, levels) }
 }
 
-// It meets more of the levels. Ties go to the most vehicles, then water, then foam.
+// It meets more of the levels. Ties go to the highest share, and then to the most vehicles, then
+// water, then foam.
 pub spec fn outranks(one: Protection, other: Protection, levels: [Protection]) -> Bool {
   if levels_met(one, levels) != levels_met(other, levels) {
     return levels_met(one, levels) > levels_met(other, levels)
+  }
+
+  if share_of(one, levels) != share_of(other, levels) {
+    return share_of(one, levels) > share_of(other, levels)
   }
 
   if one.vehicles != other.vehicles { return one.vehicles > other.vehicles }
@@ -288,4 +293,28 @@ pub spec fn outranks(one: Protection, other: Protection, levels: [Protection]) -
 
 pub spec fn levels_met(provided: Protection, levels: [Protection]) -> Int {
   levels.count(level => is_at_least(provided, level))
+}
+
+// The lowest percentage that's provided of any need. It stops at 100, so that it doesn't choose
+// between crews that meet every level.
+pub spec fn share_of(provided: Protection, levels: [Protection]) -> Int {
+  claim result <= 100 and every level in levels { result <= share_of_level(provided, level) }
+  claim result == 100 or any level in levels { result == share_of_level(provided, level) }
+
+  last = levels.last() else return 100
+  min(share_of(provided, levels[..levels.size - 1]), share_of_level(provided, last))
+}
+
+pub spec fn share_of_level(provided: Protection, level: Protection) -> Int {
+  min(
+    percentage(provided.vehicles, level.vehicles),
+    min(
+      percentage(provided.water_liters, level.water_liters),
+      percentage(provided.foam_liters, level.foam_liters),
+    ),
+  )
+}
+
+pub spec fn percentage(provided: Int, needed: Int) -> Int {
+  if needed > 0 { min(100 * provided / needed, 100) } else { 100 }
 }

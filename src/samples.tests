@@ -187,11 +187,32 @@ pub fn can_cover_all(given: Station, flights: [Flight], at: Moment) -> Bool {
 // What the assigned crews provide, by the rule in NOTES.md.
 pub fn provided(given: Station, flights: [Flight], at: Moment) -> Protection {
   waiting = flights.filter(flight => falls_in([flight.standby], at))
-  levels = Set.of(waiting.map(flight => flight.required))
-  possible = achievable(given, at)
+  best_for(waiting.map(flight => flight.required), achievable(given, at))
+}
+
+// `required` has the level of each flight on standby.
+pub fn best_for(required: [Protection], possible: [Protection]) -> Protection {
+  is_short = not possible.any(has => required.all(needs => is_enough(has, needs)))
   possible.max_by(has => {
-    (levels.count(needs => is_enough(has, needs)), has.vehicles, has.water_liters, has.foam_liters)
+    met = Set.of(required).count(needs => is_enough(has, needs))
+    share = if is_short { lowest_percentage(has, required) } else { 0 }
+    (met, share, has.vehicles, has.water_liters, has.foam_liters)
   }) else panic("it's always possible to crew nothing")
+}
+
+fn lowest_percentage(has: Protection, required: [Protection]) -> Int {
+  var percentages = List<Int>()
+  for needs in required {
+    for (got, needed) in [
+      (has.vehicles, needs.vehicles),
+      (has.water_liters, needs.water_liters),
+      (has.foam_liters, needs.foam_liters),
+    ] {
+      if needed > 0 { percentages.push(got * 100 / needed) }
+    }
+  }
+
+  percentages.min() else panic("a flight that's short needs something")
 }
 
 pub fn sent_away(given: Station, spared: Resource, period: Period) -> Station {

@@ -1,9 +1,9 @@
 import random
 import tasks
 import ./samples {
-  best_score, can_cover_all, falls_in, hour, hours, is_enough, level, moves_of, on_duty,
-  random_flights, random_period, random_large_station, random_postings, random_station, score_of,
-  station_of, truck,
+  achievable, best_achievable, best_for, best_score, can_cover_all, falls_in, hour, hours,
+  is_enough, level, moves_of, on_duty, random_flights, random_period, random_large_station,
+  random_postings, random_station, score_of, station_of, truck,
 }
 import ./station { Firefighter }
 
@@ -45,6 +45,55 @@ test "every flight is covered whenever some choice of crews could do it" (seed: 
     expect waiting.all(flight => is_enough(has, flight.required))
       == can_cover_all(given, flights, hour(n))
   }
+}
+
+// Each level is near what some crews provide, and may be out of reach, or need none of a measure.
+// Several flights share one.
+fn flights_near(possible: [Protection], edit rng: random.Rng) -> List<Flight> {
+  levels = List.filled_by(1 + rng.below(4), _ => {
+    near = possible[rng.below(possible.size)]
+    percents = List.filled_by(3, _ => [0, 70, 100, 100, 100, 105, 130, 250][rng.below(8)])
+    level(
+      near.vehicles * percents[0] / 100,
+      near.water_liters * percents[1] / 100,
+      near.foam_liters * percents[2] / 100,
+    )
+  })
+
+  List.filled_by(12, _ => Flight {
+    standby: random_period(edit rng),
+    required: levels[rng.below(levels.size)],
+  })
+}
+
+// Nobody comes or goes at `given`, and `possible` has the best that its crews can provide.
+fn expect_best_protection(given: Station, possible: [Protection], edit rng: random.Rng) {
+  flights = flights_near(possible, edit rng)
+  levels = Set.of(flights.map(flight => flight.required)).keys()
+  spells = assign(Station { ..given, levels }, [], flights, hours(0, 12))
+  for at in List.filled_by(12, hour) {
+    waiting = flights.filter(flight => falls_in([flight.standby], at))
+    expect spell_at(spells, at).protection
+      == best_for(waiting.map(flight => flight.required), possible)
+  }
+}
+
+test "no other seating does better for flights that compete for a few drivers" (seed: u32) {
+  var rng = random.new(seed)
+  most_liters = [4, 40, 12_000][rng.below(3)]
+  vehicles = List.filled_by(2 + rng.below(5), _ => {
+    truck(rng.below(most_liters), rng.below(most_liters), List.filled(1 + rng.below(2), "driver"))
+  })
+
+  given = station_of(vehicles, List.filled(1 + rng.below(4), on_duty(["driver"])))
+  expect_best_protection(given, achievable(given, hour(0)), edit rng)
+}
+
+test "no other crews of the largest fleet do better for flights that compete for them" (seed: u32) {
+  set_time_limit(120s)
+  var rng = random.new(seed)
+  given = random_large_station(edit rng, people: 8 + rng.below(40))
+  expect_best_protection(given, best_achievable(given, hour(0)), edit rng)
 }
 
 test "the crews don't depend on the period that's asked about" (seed: u32) {
