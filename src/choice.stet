@@ -25,13 +25,24 @@ pub spec fn assigned(
     firefighters_at(station, moment),
     lineups_at(station, moment),
     postings_at(station, postings, moment),
+    best_at(station, flights, moment),
     levels_at(flights, moment),
   )
 }
 
 // The crews that would be assigned if nobody were posted.
 pub spec fn unposted(station: Station, flights: [Flight], moment: Moment) -> [Crew] {
-  preferred(lineups_at(station, moment), levels_at(flights, moment)).crews
+  best_at(station, flights, moment).crews
+}
+
+pub spec fn best_at(station: Station, flights: [Flight], moment: Moment) -> Lineup {
+  best_among(
+    vehicles_at(station, moment),
+    firefighters_at(station, moment),
+    lineups_at(station, moment),
+    station.levels,
+    levels_at(flights, moment),
+  )
 }
 
 // These crews cover the same flights as the unposted ones, and leave the rest short by as much.
@@ -160,14 +171,51 @@ fn searched(
   crewing.best_lineups(vehicles, firefighters, levels)
 }
 
+// If no lineup meets all of `levels`, there's a second search, for those that come nearest.
+pub spec fn best_among(
+  vehicles: [ReadyVehicle],
+  firefighters: [ReadyFirefighter],
+  lineups: [Lineup],
+  station_levels: [Protection],
+  levels: [Protection],
+) -> Lineup {
+  needed = highest_of(levels)
+  if any lineup in lineups { is_at_least(lineup.protection, needed) } {
+    return preferred(lineups, levels)
+  }
+
+  preferred(nearest(vehicles, firefighters, lineups, station_levels, needed), levels)
+}
+
+pub spec fn nearest(
+  vehicles: [ReadyVehicle],
+  firefighters: [ReadyFirefighter],
+  lineups: [Lineup],
+  station_levels: [Protection],
+  needed: Protection,
+) -> [Lineup] {
+  opaque
+  searched_for_nearest(vehicles, firefighters, lineups, station_levels, needed) else []
+}
+
+fn searched_for_nearest(
+  vehicles: [ReadyVehicle],
+  firefighters: [ReadyFirefighter],
+  lineups: [Lineup],
+  station_levels: [Protection],
+  needed: Protection,
+) -> List<Lineup>? {
+  crewing.nearest_lineups(vehicles, firefighters, lineups, station_levels, needed)
+}
+
 pub spec fn crews_among(
   vehicles: [ReadyVehicle],
   firefighters: [ReadyFirefighter],
   lineups: [Lineup],
   in_force: [Posting],
+  best: Lineup,
   levels: [Protection],
 ) -> [Crew] {
-  best = preferred(lineups, levels)
   if in_force.is_empty() { return best.crews }
   reseated(vehicles, firefighters, lineups, in_force, goal_of(best.protection, levels))
 }

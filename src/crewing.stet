@@ -11,22 +11,35 @@ import ./station { Crew, Posting, Protection, ReadyFirefighter, ReadyVehicle }
 
 pub data Lineup { crews: List<Crew>, protection: Protection }
 
-// Returns lineups that include the best one to `choose`, whichever of `levels` are required.
+// Returns lineups that include the best one to `choose` for any of `levels` that can all be met.
 // There's always at least one.
 pub fn best_lineups(
   vehicles: [ReadyVehicle],
   firefighters: [ReadyFirefighter],
   levels: [Protection],
 ) -> List<Lineup> {
-  search = Search.new(vehicles, firefighters, levels)
-  var best = List<Lineup>()
-  nobody = Seating { posts: List.filled(search.firefighter_ids.size, none) }
-  search.extend(nobody, List.filled_by(search.trucks.size, truck => truck), edit best)
-  best
+  Search.new(vehicles, firefighters, levels).run()
 }
 
-// Returns the lineup that meets the most of `levels`, and of those the one with the most vehicles,
-// then water, then foam.
+// The same, for any of `levels` that can't all be met, and whose highest needs are `needed`. That's
+// all that a share depends on. `lineups` come from `best_lineups`.
+pub fn nearest_lineups(
+  vehicles: [ReadyVehicle],
+  firefighters: [ReadyFirefighter],
+  lineups: [Lineup],
+  levels: [Protection],
+  needed: Protection,
+) -> List<Lineup> {
+  search = Search.new(vehicles, firefighters, levels.filter(level => needed.meets(level)))
+  Search { ..search, most_trucks: most_crewed(lineups), needed }.run()
+}
+
+fn most_crewed(lineups: [Lineup]) -> Int {
+  lineups.map(lineup => lineup.crews.size).max() else panic("there's always a lineup")
+}
+
+// Returns the lineup that meets the most of `levels`. Ties go to the highest share of what they
+// require, and then to the most vehicles, then water, then foam.
 pub fn choose(lineups: [Lineup], levels: [Protection]) -> read Lineup {
   claim result == preferred(lineups, levels)
 
@@ -39,7 +52,9 @@ pub fn choose(lineups: [Lineup], levels: [Protection]) -> read Lineup {
 
   lineups.max_by(lineup => {
     has = lineup.protection
-    (levels.count(level => has.meets(level)), tie_break(has))
+    var share = 100
+    for level in levels { share = min(share, has.share_of(level)) }
+    (levels.count(level => has.meets(level)), share, tie_break(has))
   }) else panic("there's always a lineup, even if it has no crews")
 }
 
@@ -47,12 +62,14 @@ fn tie_break(has: Protection) -> (Int, Int, Int) {
   (has.vehicles, has.water_liters, has.foam_liters)
 }
 
-// The search refers to trucks and firefighters by their positions in its lists.
+// The search refers to trucks and firefighters by their positions in its lists. It prefers a
+// higher share of `needed`.
 type Search {
   trucks: List<Truck>,
   firefighter_ids: List<Int>,
   most_trucks: Int,
   levels: List<Protection>,
+  needed: Protection = Protection {},
 }
 
 // `qualified` has the firefighters who could take each seat.
@@ -107,6 +124,13 @@ fn how_many_fit(seat_counts: [Int], people: Int) -> Int {
   seat_counts.size
 }
 
+fn Search.run(self) -> List<Lineup> {
+  var best = List<Lineup>()
+  nobody = Seating { posts: List.filled(@firefighter_ids.size, none) }
+  @extend(nobody, List.filled_by(@trucks.size, truck => truck), edit best)
+  best
+}
+
 // Adds to `best` the lineups that have the trucks of `seating` and any of `candidates`.
 fn Search.extend(self, seating: Seating, candidates: [Size], edit best: List<Lineup>) {
   var larger = Map<Size, Seating>()
@@ -145,10 +169,14 @@ fn seats_for(vehicle: ReadyVehicle, qualification: Str) -> Int {
 // Whether one of `lineups` meets every level that `protection` does, and wouldn't lose a tie to it.
 fn Search.is_matched(self, lineups: [Lineup], protection: Protection) -> Bool {
   met = @levels.filter(level => protection.meets(level))
+  rank = @rank(protection)
   lineups.any(lineup => {
-    tie_break(lineup.protection) >= tie_break(protection)
-      and met.all(level => lineup.protection.meets(level))
+    @rank(lineup.protection) >= rank and met.all(level => lineup.protection.meets(level))
   })
+}
+
+fn Search.rank(self, has: Protection) -> (Int, (Int, Int, Int)) {
+  (has.share_of(@needed), tie_break(has))
 }
 
 // Adding some of `candidates` to `seating` can't give more than this.

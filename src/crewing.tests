@@ -1,9 +1,11 @@
 import random
 import tasks
 import ./inspection { inspect }
+import ./muster { Muster }
 import ./samples {
-  achievable, best_achievable, best_of, hour, hours, is_enough, level, on_duty, possible_scores,
-  random_large_station, random_postings, random_station, score_of, station_of, truck, unbeaten,
+  achievable, best_achievable, best_for, best_of, hour, hours, is_enough, level, on_duty,
+  possible_scores, random_large_station, random_postings, random_station, score_of, station_of,
+  truck, unbeaten,
 }
 import ./station { Station }
 
@@ -84,17 +86,10 @@ test "whichever of the chief's levels are required, the largest fleet's best lin
     )
   })
 
-  found = lineups_of(given, hour(0), levels)
+  var muster = Muster(Station { ..given, levels }, [], hour(0))
   for _ in 0..20 {
     required = levels.filter(_ => rng.below(3) == 0)
-    expect choose(found, required).protection == best.max_by(has => {
-      (
-        required.count(needs => is_enough(has, needs)),
-        has.vehicles,
-        has.water_liters,
-        has.foam_liters,
-      )
-    })
+    expect muster.unposted_for(required).protection == best_for(required, best)
   }
 }
 

@@ -1,20 +1,26 @@
 // Chooses crews from the vehicles and firefighters that are there, as flights come and go.
 import ./choice {
-  are_moves_of, crews_among, firefighters_at, highest_of, lineups_at, postings_at, reseated,
-  vehicles_at,
+  are_moves_of, best_among, crews_among, firefighters_at, highest_of, lineups_at, nearest,
+  postings_at, reseated, vehicles_at,
 }
 import ./crewing { Lineup }
 import ./rules { is_move }
 import ./station { Crew, Move, Posting, Protection, ReadyFirefighter, ReadyVehicle, Station }
 
-// `postings` are those in force. `found` keeps each goal's crews, since many flights share a level.
+// `postings` are those in force. The maps keep what the searches found, since many flights share a
+// level.
 pub type Muster {
   pub readonly vehicles: List<ReadyVehicle>,
   pub readonly firefighters: List<ReadyFirefighter>,
+  pub readonly station_levels: List<Protection>,
   pub readonly lineups: List<Lineup>,
   pub readonly postings: List<Posting>,
+  nearest_to: Map<Protection, List<Lineup>> = Map(),
   found: Map<Protection, List<Crew>> = Map(),
 }
+  claim every needed, lineups in @nearest_to {
+    lineups == nearest(@vehicles, @firefighters, @lineups, @station_levels, needed)
+  }
   claim every goal, crews in @found {
     crews == reseated(@vehicles, @firefighters, @lineups, @postings, goal)
   }
@@ -22,6 +28,7 @@ pub type Muster {
 pub spec fn Muster.is_at(self, station: Station, postings: [Posting], moment: Moment) -> Bool {
   @vehicles == vehicles_at(station, moment)
     and @firefighters == firefighters_at(station, moment)
+    and @station_levels == station.levels
     and @lineups == lineups_at(station, moment)
     and @postings == postings_at(station, postings, moment)
 }
@@ -31,14 +38,37 @@ pub fn Muster.new(station: Station, postings: [Posting], at: Moment) -> Muster {
 
   (vehicles, firefighters) = (station.ready_vehicles(at), station.ready_firefighters(at))
   lineups = crewing.best_lineups(vehicles, firefighters, station.levels)
-  Muster { vehicles, firefighters, lineups, postings: station.postings_in_force(postings, at) }
+  Muster {
+    vehicles,
+    firefighters,
+    station_levels: station.levels,
+    lineups,
+    postings: station.postings_in_force(postings, at),
+  }
 }
 
-pub fn Muster.crews_for(edit self, levels: [Protection]) -> List<Crew> {
-  claim identical(self, Muster { ..old self, found: @found })
-  claim result == crews_among(@vehicles, @firefighters, @lineups, @postings, levels)
+// The lineup that would be chosen if nobody were posted.
+pub fn Muster.unposted_for(edit self, levels: [Protection]) -> Lineup {
+  claim identical(self, Muster { ..old self, nearest_to: @nearest_to })
+  claim result == best_among(@vehicles, @firefighters, @lineups, @station_levels, levels)
 
-  unposted = crewing.choose(@lineups, levels)
+  needed = highest(levels)
+  if @lineups.any(lineup => lineup.protection.meets(needed)) {
+    return crewing.choose(@lineups, levels)
+  }
+
+  if not @nearest_to.has(needed) {
+    @nearest_to[needed] =
+      crewing.nearest_lineups(@vehicles, @firefighters, @lineups, @station_levels, needed)
+  }
+
+  crewing.choose(@nearest_to[needed], levels)
+}
+
+pub fn Muster.crews_for(edit self, unposted: Lineup, levels: [Protection]) -> List<Crew> {
+  claim identical(self, Muster { ..old self, found: @found })
+  claim result == crews_among(@vehicles, @firefighters, @lineups, @postings, unposted, levels)
+
   if @postings.is_empty() { return unposted.crews }
 
   // If a flight is short anyway, protection comes first. Crews that give at least as much as the

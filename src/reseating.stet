@@ -5,7 +5,7 @@ part of crewing
 
 // Of the crews that provide at least `goal`, returns those that move the fewest people. Ties go to
 // the most vehicles, water and foam, and then to the most people on their own vehicle. `postings`
-// are those in force. `lineups` come from `best_lineups`, and one of them has to reach the goal.
+// are those in force. `lineups` come from `best_lineups`, and some crews have to reach the goal.
 pub fn least_moved(
   vehicles: [ReadyVehicle],
   firefighters: [ReadyFirefighter],
@@ -14,7 +14,7 @@ pub fn least_moved(
   goal: Protection,
 ) -> List<Crew> {
   var search = Search.new(vehicles, firefighters, [])
-  search.most_trucks = choose(lineups, []).crews.size
+  search.most_trucks = most_crewed(lineups)
   reseating = Reseating.new(search, postings, goal)
 
   // Usually nobody has to move, and that limit rules out most sets of vehicles.

@@ -2,7 +2,7 @@
 // them.
 import json { Json }
 import sql { Row }
-import ./choice { firefighters_at, postings_at, vehicles_at }
+import ./choice { firefighters_at, postings_at, share_of_level, vehicles_at }
 import ./inputs { Liters }
 import ./period { Period, edges_of, has_edges_of }
 import ./rules { is_after_booking }
@@ -59,6 +59,19 @@ pub fn Protection.missing_from(self, required: Protection) -> Protection {
     water_liters: max(required.water_liters - @water_liters, 0),
     foam_liters: max(required.foam_liters - @foam_liters, 0),
   }
+}
+
+// The lowest percentage that it has of the vehicles, water and foam that are required, up to 100.
+pub fn Protection.share_of(self, required: Protection) -> Int {
+  claim result == share_of_level(self, required)
+
+  water = percent(@water_liters, required.water_liters)
+  foam = percent(@foam_liters, required.foam_liters)
+  min(percent(@vehicles, required.vehicles), min(water, foam))
+}
+
+fn percent(provided: Int, needed: Int) -> Int {
+  if needed <= 0 or provided >= needed { 100 } else { 100 * provided / needed }
 }
 
 pub fn Protection.plus_vehicle(self, water: Liters, foam: Liters) -> Protection {

@@ -2,7 +2,6 @@
 // there, the postings in force and the flights on standby, so they don't change with the period
 // that's asked about.
 import ./choice { are_moves_of, assigned, keep_cover, postings_at }
-import ./crewing
 import ./demand { Demand }
 import ./inspection { gives_same_cover, inspect }
 import ./muster { Muster }
@@ -154,9 +153,10 @@ fn propose(
     if piece > 0 and station_changes.has(now) { muster = Muster(station, postings, now) }
 
     levels = demand.advance_to(now)
-    crews = muster.crews_for(levels)
+    unposted = muster.unposted_for(levels)
+    crews = muster.crews_for(unposted, levels)
     moves = muster.moves_in(crews)
-    if not gives_same_cover(station, crews, crewing.choose(muster.lineups, levels).crews, levels) {
+    if not gives_same_cover(station, crews, unposted.crews, levels) {
       panic("the postings change a flight's cover")
     }
 

@@ -40,12 +40,19 @@ pub proof fn chosen_crews_are_assigned(
 ) {
   require levels.all_distinct(level => level)
   require every level: Protection { levels.has(level) == is_required(level, flights, now) }
-  claim unposted(station, flights, now) == preferred(lineups_at(station, now), levels).crews
+  claim best_at(station, flights, now) == best_among(
+    vehicles_at(station, now),
+    firefighters_at(station, now),
+    lineups_at(station, now),
+    station.levels,
+    levels,
+  )
   claim assigned(station, postings, flights, now) == crews_among(
     vehicles_at(station, now),
     firefighters_at(station, now),
     lineups_at(station, now),
     postings_at(station, postings, now),
+    best_at(station, flights, now),
     levels,
   )
 
