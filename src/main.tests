@@ -1232,6 +1232,42 @@ test "shares are rounded down, and a tie goes to the most water" {
   })
 }
 
+// There's one driver. Category 1 takes truck F, and category 2 takes truck W.
+fn open_station_with_one_driver() {
+  set_level(1, 1, 5000, 800)
+  set_level(2, 1, 9000, 100)
+  _ = (add_vehicle("F", 6000, 900, ["driver"]), add_vehicle("W", 10_000, 200, ["driver"]))
+  _ = created(post_shift(chief(), add_firefighter("Ann", ["driver"]), "06:00", "18:00"))
+}
+
+test "a truck that's given back doesn't take the driver from three flights for one" {
+  with_server(() => {
+    open_station_with_one_driver()
+    (usual, booked, missing) = each((1, 2, "0/3000/0"), (2, 1, "0/0/600"))
+    service = add_booking("/vehicles/{booked}", "09:00", "13:00", "pump test")
+    for n in 1..=3 { _ = add_flight("AB {n}", "10:00", category: usual) }
+    _ = add_flight("AB 4", "10:20", category: booked)
+    expect all_shortfalls() == ["AB 4 10:05-10:35 {missing}"]
+
+    expect chief().patch(service, ending("10:10")).status() == 200
+    expect all_shortfalls() == ["AB 4 10:05-10:15 {missing}"]
+    expect chief().delete(service).status() == 204
+    expect all_shortfalls() == ["AB 4 10:05-10:15 {missing}"]
+  })
+}
+
+test "each flight counts, though it shares a level, and the share only breaks a tie" {
+  with_server(() => {
+    open_station_with_one_driver()
+    _ = (add_flight("Foam", "10:00", 1), add_flight("Water 1", "10:00", 2))
+    second = add_flight("Water 2", "10:00", 2)
+    expect all_shortfalls() == ["Foam 09:45-10:15 0/0/600"]
+
+    expect chief().delete("/flights/{second}").status() == 204
+    expect all_shortfalls() == ["Water 1 09:45-10:15 0/3000/0"]
+  })
+}
+
 // ## Drawn airports
 
 test "a drawn airport's reports agree with the model" (seed: u32) {
