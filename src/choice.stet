@@ -297,17 +297,11 @@ pub spec fn is_required(level: Protection, flights: [Flight], moment: Moment) ->
   }
 }
 
+// The level of each flight on standby, so one that several flights share is there for each.
 pub spec fn levels_at(flights: [Flight], moment: Moment) -> [Protection] {
-  claim result.all_distinct(level => level)
   claim every level: Protection { result.has(level) == is_required(level, flights, moment) }
 
-  last = flights.last() else return []
-  others = levels_at(flights[..flights.size - 1], moment)
-  if is_during(moment, last.standby) and not others.has(last.required) {
-    others + [last.required]
-  } else {
-    others
-  }
+  flights.filter(flight => is_during(moment, flight.standby)).map(flight => flight.required)
 }
 
 // The first lineup that no other outranks.

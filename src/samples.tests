@@ -187,10 +187,10 @@ pub fn can_cover_all(given: Station, flights: [Flight], at: Moment) -> Bool {
 // What the assigned crews provide, by the rule in NOTES.md.
 pub fn provided(given: Station, flights: [Flight], at: Moment) -> Protection {
   waiting = flights.filter(flight => falls_in([flight.standby], at))
-  best_for(Set.of(waiting.map(flight => flight.required)).keys(), achievable(given, at))
+  best_for(waiting.map(flight => flight.required), achievable(given, at))
 }
 
-// A level counts as often as `required` lists it.
+// `required` has the level of each flight on standby.
 pub fn best_for(required: [Protection], possible: [Protection]) -> Protection {
   is_short = not possible.any(has => required.all(needs => is_enough(has, needs)))
   possible.max_by(has => {

@@ -74,7 +74,7 @@ fn expect_best_protection(given: Station, possible: [Protection], edit rng: rand
   for at in List.filled_by(12, hour) {
     waiting = flights.filter(flight => falls_in([flight.standby], at))
     expect spell_at(spells, at).protection
-      == best_for(Set.of(waiting.map(flight => flight.required)).keys(), possible)
+      == best_for(waiting.map(flight => flight.required), possible)
   }
 }
 
