@@ -17,11 +17,12 @@
 10. No firefighter has two postings at once, even when requests arrive together.
 11. A change to a booking is saved whole or not at all. A refused one leaves the booking exactly as it was.
 12. Whoever may change a booking can always cut it short.
+13. At each moment, no other choice of crews meets the levels of more flights. While a flight is short, none that meets as many gives a higher share.
 
 ## Other rules
 - A posting is in force during its period while the firefighter is on shift and unbooked, the vehicle is serviceable and unbooked, and they qualify for one of its seats. They're moved while it's in force and they ride another vehicle. Riding nothing isn't a move, and anyone with no posting in force may ride anything.
 - Of the assignments that cover every flight on standby, the one that moves the fewest people is used. Ties go to the most vehicles, then water, then foam, and then to the most people riding the vehicle that they're posted to.
-- When no assignment covers every flight on standby, protection comes first. It's that of the assignment that meets the most of their levels, with ties going to the highest share, and then to the most vehicles, then water, then foam. Of those that give exactly that, the one with the fewest moves is used, and then the one with the most people on their own vehicle. Each flight is compared with that one assignment.
+- When no assignment covers every flight on standby, protection comes first. It's that of the assignment that meets the levels of the most flights at that moment, counting each flight. Ties go to the highest share, and then to the most vehicles, then water, then foam. Of those that give exactly that, the one with the fewest moves is used, and then the one with the most people on their own vehicle. Each flight is compared with that one assignment.
 - For an assignment's share, take its vehicles, water and foam as percentages of what each flight on standby needs, rounded down, leaving out needs of 0. The share is the lowest of them all.
 - A flight's shortfalls are divided where the crews would change if nobody were posted, so their edges needn't be those of the spells in `/assignments`.
 - A request to post several people gets 404 if any of them is unknown, else `not_qualified` if any is, else `already_posted`. The message gives the name and id of the first such person in the list. Changing a posting's times doesn't check qualifications again.

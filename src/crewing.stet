@@ -6,6 +6,7 @@
 part reseating
 
 import ./choice { preferred }
+import ./demand { Demand }
 import ./rules { is_at_least }
 import ./station { Crew, Posting, Protection, ReadyFirefighter, ReadyVehicle }
 
@@ -38,23 +39,21 @@ fn most_crewed(lineups: [Lineup]) -> Int {
   lineups.map(lineup => lineup.crews.size).max() else panic("there's always a lineup")
 }
 
-// Returns the lineup that meets the most of `levels`. Ties go to the highest share of what they
-// require, and then to the most vehicles, then water, then foam.
-pub fn choose(lineups: [Lineup], levels: [Protection]) -> read Lineup {
-  claim result == preferred(lineups, levels)
+// Returns the lineup that meets the levels of the most flights. Ties go to the highest share of
+// what they require, and then to the most vehicles, then water, then foam.
+pub fn choose(lineups: [Lineup], demand: Demand) -> read Lineup {
+  claim result == preferred(lineups, demand.on_standby())
 
   // No level goes unmet if some lineup would have met them all.
   claim if any lineup in lineups {
-    every level in levels { is_at_least(lineup.protection, level) }
+    every level in demand.on_standby() { is_at_least(lineup.protection, level) }
   } {
-    every level in levels { is_at_least(result.protection, level) }
+    every level in demand.on_standby() { is_at_least(result.protection, level) }
   }
 
   lineups.max_by(lineup => {
     has = lineup.protection
-    var share = 100
-    for level in levels { share = min(share, has.share_of(level)) }
-    (levels.count(level => has.meets(level)), share, tie_break(has))
+    (demand.flights_met_by(has), demand.share_met_by(has), tie_break(has))
   }) else panic("there's always a lineup, even if it has no crews")
 }
 

@@ -7,14 +7,18 @@ import ./samples {
   possible_scores, random_large_station, random_postings, random_station, score_of, station_of,
   truck, unbeaten,
 }
-import ./station { Station }
+import ./station { Flight, Station }
 
 fn lineups_of(given: Station, at: Moment, levels: [Protection]) -> List<Lineup> {
   best_lineups(given.ready_vehicles(at), given.ready_firefighters(at), levels)
 }
 
+fn demand_for(levels: [Protection]) -> Demand {
+  Demand(levels.map(required => Flight { standby: hours(0, 1), required }), hour(0))
+}
+
 fn chosen(given: Station, levels: List<Protection>) -> Lineup {
-  copy choose(lineups_of(given, hour(0), levels), levels)
+  copy choose(lineups_of(given, hour(0), levels), demand_for(levels))
 }
 
 test "the only driver is moved from the turret to the wheel" {
@@ -89,7 +93,7 @@ test "whichever of the chief's levels are required, the largest fleet's best lin
   var muster = Muster(Station { ..given, levels }, [], hour(0))
   for _ in 0..20 {
     required = levels.filter(_ => rng.below(3) == 0)
-    expect muster.unposted_for(required).protection == best_for(required, best)
+    expect muster.unposted_for(demand_for(required)).protection == best_for(required, best)
   }
 }
 

@@ -1,9 +1,10 @@
 // Chooses crews from the vehicles and firefighters that are there, as flights come and go.
 import ./choice {
-  are_moves_of, best_among, crews_among, firefighters_at, highest_of, lineups_at, nearest,
-  postings_at, reseated, vehicles_at,
+  are_moves_of, best_among, crews_among, firefighters_at, lineups_at, nearest, postings_at,
+  reseated, vehicles_at,
 }
 import ./crewing { Lineup }
+import ./demand { Demand }
 import ./rules { is_move }
 import ./station { Crew, Move, Posting, Protection, ReadyFirefighter, ReadyVehicle, Station }
 
@@ -48,13 +49,14 @@ pub fn Muster.new(station: Station, postings: [Posting], at: Moment) -> Muster {
 }
 
 // The lineup that would be chosen if nobody were posted.
-pub fn Muster.unposted_for(edit self, levels: [Protection]) -> Lineup {
+pub fn Muster.unposted_for(edit self, demand: Demand) -> Lineup {
   claim identical(self, Muster { ..old self, nearest_to: @nearest_to })
-  claim result == best_among(@vehicles, @firefighters, @lineups, @station_levels, levels)
+  claim result
+    == best_among(@vehicles, @firefighters, @lineups, @station_levels, demand.on_standby())
 
-  needed = highest(levels)
+  needed = demand.highest()
   if @lineups.any(lineup => lineup.protection.meets(needed)) {
-    return crewing.choose(@lineups, levels)
+    return crewing.choose(@lineups, demand)
   }
 
   if not @nearest_to.has(needed) {
@@ -62,40 +64,25 @@ pub fn Muster.unposted_for(edit self, levels: [Protection]) -> Lineup {
       crewing.nearest_lineups(@vehicles, @firefighters, @lineups, @station_levels, needed)
   }
 
-  crewing.choose(@nearest_to[needed], levels)
+  crewing.choose(@nearest_to[needed], demand)
 }
 
-pub fn Muster.crews_for(edit self, unposted: Lineup, levels: [Protection]) -> List<Crew> {
+pub fn Muster.crews_for(edit self, unposted: Lineup, demand: Demand) -> List<Crew> {
   claim identical(self, Muster { ..old self, found: @found })
-  claim result == crews_among(@vehicles, @firefighters, @lineups, @postings, unposted, levels)
+  claim result
+    == crews_among(@vehicles, @firefighters, @lineups, @postings, unposted, demand.on_standby())
 
   if @postings.is_empty() { return unposted.crews }
 
   // If a flight is short anyway, protection comes first. Crews that give at least as much as the
   // unposted lineup give exactly as much, or else they'd have been chosen over it.
-  can_cover = levels.all(level => unposted.protection.meets(level))
-  goal = if can_cover { highest(levels) } else { unposted.protection }
+  can_cover = demand.levels().all(level => unposted.protection.meets(level))
+  goal = if can_cover { demand.highest() } else { unposted.protection }
   if not @found.has(goal) {
     @found[goal] = crewing.least_moved(@vehicles, @firefighters, @lineups, @postings, goal)
   }
 
   @found[goal]
-}
-
-// The least protection that meets all of `levels`.
-fn highest(levels: [Protection]) -> Protection {
-  claim result == highest_of(levels)
-
-  var most = Protection {}
-  for level in levels {
-    most = Protection {
-      vehicles: max(most.vehicles, level.vehicles),
-      water_liters: max(most.water_liters, level.water_liters),
-      foam_liters: max(most.foam_liters, level.foam_liters),
-    }
-  }
-
-  most
 }
 
 pub fn Muster.moves_in(self, crews: [Crew]) -> List<Move> {

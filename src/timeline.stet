@@ -152,15 +152,14 @@ fn propose(
 
     if piece > 0 and station_changes.has(now) { muster = Muster(station, postings, now) }
 
-    levels = demand.advance_to(now)
-    unposted = muster.unposted_for(levels)
-    crews = muster.crews_for(unposted, levels)
+    demand.advance_to(now)
+    unposted = muster.unposted_for(demand)
+    crews = muster.crews_for(unposted, demand)
     moves = muster.moves_in(crews)
-    if not gives_same_cover(station, crews, unposted.crews, levels) {
+    if not gives_same_cover(station, crews, unposted.crews, demand.levels()) {
       panic("the postings change a flight's cover")
     }
 
-    proof choice.chosen_crews_are_assigned(station, postings, flights, now, levels)
     prove muster.is_at(station, postings, now)
     prove crews == assigned(station, postings, flights, now)
     prove keep_cover(crews, station, flights, now)

@@ -19,46 +19,6 @@ proof fn same_lineups(one: Station, moment: Moment, other: Station, other_moment
   claim lineups_at(one, moment) == lineups_at(other, other_moment)
 }
 
-pub proof fn order_of_levels_is_ignored(lineups: [Lineup], one: [Protection], other: [Protection]) {
-  require one.all_distinct(level => level), other.all_distinct(level => level)
-  require every level: Protection { one.has(level) == other.has(level) }
-  claim preferred(lineups, one) == preferred(lineups, other)
-  claim every best: Protection { goal_of(best, one) == goal_of(best, other) }
-
-  prove is_permutation(one, other)
-  prove every lineup in lineups {
-    is_unbeaten(lineup, lineups, one) == is_unbeaten(lineup, lineups, other)
-  }
-}
-
-pub proof fn chosen_crews_are_assigned(
-  station: Station,
-  postings: [Posting],
-  flights: [Flight],
-  now: Moment,
-  levels: [Protection],
-) {
-  require levels.all_distinct(level => level)
-  require every level: Protection { levels.has(level) == is_required(level, flights, now) }
-  claim best_at(station, flights, now) == best_among(
-    vehicles_at(station, now),
-    firefighters_at(station, now),
-    lineups_at(station, now),
-    station.levels,
-    levels,
-  )
-  claim assigned(station, postings, flights, now) == crews_among(
-    vehicles_at(station, now),
-    firefighters_at(station, now),
-    lineups_at(station, now),
-    postings_at(station, postings, now),
-    best_at(station, flights, now),
-    levels,
-  )
-
-  order_of_levels_is_ignored(lineups_at(station, now), levels, levels_at(flights, now))
-}
-
 pub spec fn change_only_at(postings: [Posting], moments: [Moment]) -> Bool {
   every posting in postings {
     moments.has(posting.period.starts_at) and moments.has(posting.period.ends_at)
@@ -108,11 +68,7 @@ pub proof fn crews_last(
   }
 
   muster_lasts(station, postings, changes, now, later)
-  order_of_levels_is_ignored(
-    lineups_at(station, now),
-    levels_at(flights, now),
-    levels_at(flights, later),
-  )
+  prove levels_at(flights, later) == levels_at(flights, now)
 }
 
 pub proof fn same_cover(
