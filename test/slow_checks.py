@@ -1,0 +1,58 @@
+#!/usr/bin/env python3
+"""Books vehicles through the built program, at a station where each check takes seconds."""
+import time
+
+from service import DAY, at, call, listed, ok, period, running, set_level
+
+DAYS = 31
+
+
+def enter_station():
+    """There are crews for half of the fleet, and more water always means less foam."""
+    set_level(7, 2, 12_000, 700)
+    for n in range(1, 21):
+        ok("POST", "/vehicles", {
+            "call_sign": f"Crash {n}", "water_liters": 5000 + 500 * n, "foam_liters": 1500 - 50 * n,
+            "seats": ["driver", "turret", "hose"],
+        })
+    for n in range(1, 41):
+        skills = ["driver", "turret", "hose"] if n % 2 else ["hose"]
+        ok("POST", "/firefighters", {"name": f"F {n}", "qualifications": skills})
+        for day in range(DAYS):
+            ok("POST", f"/firefighters/{n}/shifts", period(day * DAY + 360, day * DAY + 1080))
+    for day in range(DAYS):
+        ok("POST", "/flights", {"number": "AB 1", "scheduled_at": at(day * DAY + 600), "category": 7})
+
+
+def stagger_shifts():
+    for position, shift in enumerate(listed("/shifts")):
+        day, extra = position // 40, shift["firefighter_id"] - 1
+        ok("PATCH", f"/shifts/{shift['id']}", period(day * DAY + 360 - extra, day * DAY + 1080 + extra))
+
+
+def book(vehicle, minutes):
+    return call("POST", f"/vehicles/{vehicle}/bookings", {**period(0, minutes), "reason": "rebuild"})
+
+
+def cancel_all():
+    for booking in listed("/bookings"):
+        ok("DELETE", f"/bookings/{booking['id']}")
+
+
+def expect_saved(send, expected, minutes):
+    began = time.monotonic()
+    status, booking = send()
+    print(f"a booking of {minutes} minutes: {status} in {time.monotonic() - began:.1f} s", flush=True)
+    assert status == expected and booking["ends_at"] == at(minutes), (status, booking)
+    assert listed("/bookings") == [booking]
+    cancel_all()
+
+
+with running():
+    enter_station()
+    expect_saved(lambda: book(1, 21 * DAY), 201, 21 * DAY)
+
+    stagger_shifts()
+    expect_saved(lambda: book(1, DAY), 201, DAY)
+    _, hour = book(1, 60)
+    expect_saved(lambda: call("PATCH", f"/bookings/{hour['id']}", {"ends_at": at(2 * DAY)}), 200, 2 * DAY)
