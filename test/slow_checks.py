@@ -1,6 +1,7 @@
 #!/usr/bin/env python3
 """Books vehicles through the built program, at a station where each check takes seconds."""
 import time
+from concurrent.futures import ThreadPoolExecutor
 
 from service import DAY, at, call, listed, ok, period, running, set_level
 
@@ -15,6 +16,7 @@ def enter_station():
             "call_sign": f"Crash {n}", "water_liters": 5000 + 500 * n, "foam_liters": 1500 - 50 * n,
             "seats": ["driver", "turret", "hose"],
         })
+    assert book(1, DAYS * DAY)[0] == 201  # This check is quick, since there's nobody to seat yet.
     for n in range(1, 41):
         skills = ["driver", "turret", "hose"] if n % 2 else ["hose"]
         ok("POST", "/firefighters", {"name": f"F {n}", "qualifications": skills})
@@ -48,8 +50,28 @@ def expect_saved(send, expected, minutes):
     cancel_all()
 
 
+def cut_beside(vehicles, minutes):
+    """One caller keeps cutting vehicle 1's booking, while another books `vehicles` in turn."""
+    [booking] = listed("/bookings")
+    waits = []
+    with ThreadPoolExecutor(1) as pool:
+        others = pool.submit(lambda: [book(vehicle, minutes) for vehicle in vehicles])
+        while not others.done():
+            sent = time.monotonic()
+            booking = ok("PATCH", f"/bookings/{booking['id']}", {"ends_at": at(DAYS * DAY - 1 - len(waits))})
+            waits.append(time.monotonic() - sent)
+            time.sleep(0.005)  # So that the booking's minutes outlast the checks.
+
+    print(f"{len(waits)} cuts took up to {max(waits):.2f} s", flush=True)
+    assert max(waits) < 2
+    assert [status for status, _ in others.result()] == [201] * len(vehicles), others.result()
+    assert listed("/bookings") == [booking] + [saved for _, saved in others.result()]
+
+
 with running():
     enter_station()
+    cut_beside(range(2, 10), DAYS * DAY)
+    cancel_all()
     expect_saved(lambda: book(1, 21 * DAY), 201, 21 * DAY)
 
     stagger_shifts()
