@@ -23,6 +23,7 @@ import ./reports
 import ./roster
 import ./schedule
 import ./sparing
+import ./timeline
 
 // A booking is saved only if it's safe by the records that its own transaction read for its period,
 // which include the bookings made before it. This can't say `inside db.change`, since one call of
@@ -34,6 +35,10 @@ claim before bookings.save(_, _, spared, period, _) inside bookings.book {
     and left_out is none
     and is_safe_to_book(known.station, known.flights(), spared, period)
 }
+
+// Assigning crews can take many seconds. On a request's own core that would hold up other requests,
+// and Postgres would end any of their transactions that sat idle for three.
+claim before timeline.assign(_, _, _, _) inside http.Request.compute { true }
 
 // No other route can write a booking.
 claim never uses access.vehicle_bookings_for except [bookings.book_vehicle]
