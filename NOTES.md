@@ -1,8 +1,7 @@
 # Notes
 
 ## Open questions
-- May a changed booking gain time that a flight needs? The ticket lists shifts, outages and other bookings as reasons to refuse it, and not flights. Rules 4 and 5 still hold, so that gets 409 `no_window` too.
-- May a booking be extended or moved after an outage or another fact has made part of it unsafe? For now it may, since only the time that it gains is checked. The time that it keeps stands.
+None.
 
 ## What must always hold
 1. A truck counts only while it's serviceable and every seat has an on-duty firefighter who is qualified for it.
@@ -16,8 +15,9 @@
 9. When every flight on standby can be covered, no more people are moved than that takes, and every move is listed.
 10. No firefighter has two postings at once, even when requests arrive together.
 11. A change to a booking is saved whole or not at all. A refused one leaves the booking exactly as it was.
-12. Whoever may change a booking can always cut it short.
+12. Whoever may change a booking can always cut it short, even while another booking is being checked.
 13. At each moment, no other choice of crews meets the levels of more flights. While a flight is short, none that meets as many gives a higher share.
+14. With nobody else calling, a booking or a change inside a window is saved, unless its check takes over 20 seconds.
 
 ## Other rules
 - A posting is in force during its period while the firefighter is on shift and unbooked, the vehicle is serviceable and unbooked, and they qualify for one of its seats. They're moved while it's in force and they ride another vehicle. Riding nothing isn't a move, and anyone with no posting in force may ride anything.
@@ -31,10 +31,12 @@
 - A window never touches a flight that is short anyway. A day with no flights entered counts as quiet, and has windows.
 - A firefighter is known by their record alone, so someone who is entered twice counts twice. So does a truck that's entered as "Crash 1" and "crash 1".
 - The tokens that a chief handed out still work after that chief is removed.
-- `/healthz` only says that the server is answering, even if the database is down. It answers 503 while a booking's check has run for over a second. At 20 seconds that booking or change fails with 500, and isn't saved.
+- `/healthz` only says that the server is answering, even if the database is down.
+- A booking or a change whose check takes over 20 seconds gets 503, and isn't saved.
+- A check goes by the records as they were when it began. A fact, a cut or a cancellation that's saved meanwhile counts as having come after the booking. If time that bears on it is booked meanwhile, or the booking's own times are changed, it's checked again. Other bookings and gains wait for that, and any that runs out of its 30 seconds gets 503.
 - Outages, shifts, flights and levels are facts, so a change to one is saved even if it leaves a flight short. A booking that it makes unsafe stands until someone changes or cancels it, and the flight shows as a shortfall.
 - A booking is of one vehicle or one firefighter, for up to 31 days. Whoever may cancel it may change its times and its reason, and nothing else. Work that overruns, and can't be given more time, is recorded as an outage.
-- Any time that a changed booking gains has to be inside a window, worked out with the time that it gives up already free and the time that it keeps still booked. A change that gains no time isn't compared with any other record.
+- Any time that a changed booking gains has to be inside a window, worked out with the time that it gives up already free and the time that it keeps still booked. So it can't gain time that a flight needs, and the time that it keeps isn't checked again. A change that gains no time isn't compared with any other record.
 - A change to a booking gets 404 if it's unknown, else 403 for another trade, else 400 for its fields, else `no_window`.
 - A window is only offered while the vehicle is serviceable or the firefighter is on shift, and isn't already booked.
 - A firefighter's shifts can't overlap. Sickness is recorded by shortening or removing a shift.

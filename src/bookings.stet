@@ -10,23 +10,23 @@ import server/row
 import server/row_ids { Id }
 import server/verbs { Verbs }
 import ./access { Bookings, Mechanic, WatchOfficer }
-import ./airport { Airport }
-import ./choice { is_safe_to_book, is_safe_to_change }
+import ./approval { Approval, Held, Wanted }
+import ./approved_route
+import ./choice { is_safe_to_change }
 import ./inputs { Paging, Reason, Since }
 import ./period { Period }
 import ./rules { lies_within }
 import ./station { Resource }
-import ./windows
 
 pub fn add_routes(edit router: http.Router<Text>) {
   router.read("GET /bookings", list_bookings)
   router.change("DELETE /bookings/:id", cancel_booking)
 
-  // These plan inside their transaction, which for a long booking at a busy airport takes seconds.
+  // These read all the records for their period, which takes a while at a busy airport.
   router.with(http.Options { cpu: 20s }, planning => {
-    planning.change("POST /vehicles/:id/bookings", book_vehicle)
-    planning.change("POST /firefighters/:id/bookings", book_firefighter)
-    planning.change("PATCH /bookings/:id", change_booking)
+    approved_route.add(edit planning, "POST /vehicles/:id/bookings", book_vehicle)
+    approved_route.add(edit planning, "POST /firefighters/:id/bookings", book_firefighter)
+    approved_route.add(edit planning, "PATCH /bookings/:id", change_booking)
   })
 }
 
@@ -51,27 +51,35 @@ fn list_bookings(_: SignedIn<Text>, since: Since, paging: Paging) -> Page<Bookin
   db.page<Booking>(rows, "starts_at, id", paging.page())
 }
 
-fn book_vehicle(mechanic: Mechanic, edit tx: Tx, id: Int, new: NewBooking) -> Created<Booking> {
-  claim never uses Db.write except [save]
-
-  Created(book(edit tx, access.vehicle_bookings_for(mechanic), :vehicle(id), new))
-}
-
-fn book_firefighter(
-  officer: WatchOfficer,
+fn book_vehicle(
+  mechanic: Mechanic,
   edit tx: Tx,
+  given: Approval?,
   id: Int,
   new: NewBooking,
 ) -> Created<Booking> {
   claim never uses Db.write except [save]
 
-  Created(book(edit tx, access.firefighter_bookings_for(officer), :firefighter(id), new))
+  Created(book(edit tx, given, access.vehicle_bookings_for(mechanic), :vehicle(id), new))
 }
 
-// The window is worked out again in the transaction that saves it. That's serializable, so of two
-// bookings that are only safe alone, one sees the other.
+fn book_firefighter(
+  officer: WatchOfficer,
+  edit tx: Tx,
+  given: Approval?,
+  id: Int,
+  new: NewBooking,
+) -> Created<Booking> {
+  claim never uses Db.write except [save]
+
+  Created(book(edit tx, given, access.firefighter_bookings_for(officer), :firefighter(id), new))
+}
+
+// The other bookings are read again in the transaction that saves it. That's serializable, so of
+// two bookings that are only safe alone, one sees the other.
 fn book(
   edit tx: Tx,
+  given: Approval?,
   bookings: Writable<Bookings, Everyone>,
   spared: Resource,
   new: NewBooking,
@@ -80,23 +88,18 @@ fn book(
   claim never uses db.transaction
 
   period = inputs.plannable(new.period.value)
-  known = airport.load(edit tx, period)
-  if not known.station.has(spared) { fail error.not_found() }
-  if not is_in_window(known, spared, period) { fail no_window() }
-
+  if not exists(edit tx, spared) { fail error.not_found() }
+  approval.require_current(edit tx, Wanted { spared, period }, given)
   save(edit tx, bookings, spared, period, new.reason)
 }
 
-fn is_in_window(known: Airport, spared: Resource, period: Period) -> Bool {
-  claim if result {
-    is_safe_to_book(known.station, known.flights(), spared, period)
+fn exists(edit tx: Tx, resource: Resource) -> Bool {
+  found = match resource {
+    :vehicle(id) => tx.one<Int>("select id from {access.vehicles()} where id = {id}")
+    :firefighter(id) => tx.one<Int>("select id from {access.firefighters()} where id = {id}")
   }
 
-  windows.find(known.station, known.flights(), spared, period) == [period]
-}
-
-fn no_window() -> error.Error {
-  error.conflict("That period isn't inside a window.", code: "no_window")
+  found is not none
 }
 
 // A claim in main.stet says when this may be called.
@@ -119,6 +122,7 @@ fn save(
 fn change_booking(
   caller: SignedIn<Text>,
   edit tx: Tx,
+  given: Approval?,
   id: Int,
   patch: Patch<NewBooking>,
 ) -> Booking {
@@ -128,7 +132,7 @@ fn change_booking(
   claim before Tx.save<Bookings, Everyone, Booking>(_, _, was, saved) {
     not Tx.save called
       and saved == Booking { ..was, period: saved.period, reason: saved.reason }
-      and can_change(_, was, saved.period.value) returned true
+      and require_window(_, _, was, saved.period.value) returned _
   }
 
   before = error.found(tx.find<Booking>(access.bookings(), id))
@@ -136,34 +140,39 @@ fn change_booking(
 
   // allow(slow-guard): a stored reason has at most 500 characters.
   wanted = patch.applied_to(NewBooking { period: before.period, reason: before.reason })
-  if not can_change(edit tx, before, wanted.period.value) { fail no_window() }
+  require_window(edit tx, given, before, wanted.period.value)
 
   after = Booking { ..before, period: wanted.period, reason: wanted.reason }
   tx.save(bookings, before, after)
   after
 }
 
-fn can_change(edit tx: Tx, booking: Booking, wanted: Period) -> Bool {
-  claim if lies_within(wanted, booking.period.value) {
-    succeeds and result
-  } else if succeeds and result {
-    last airport.load(_, asked, left_out) returned known
-      and asked == wanted
-      and left_out == booking.id
+fn require_window(edit tx: Tx, given: Approval?, booking: Booking, period: Period) {
+  claim if lies_within(period, booking.period.value) {
+    succeeds and approval.require_current never called
+  } else if succeeds {
+    last approval.require_current(_, asked, _) returned _
+      and asked == Wanted {
+        spared: booking.spared(),
+        period,
+        replaces: Held { id: booking.id, period: booking.period.value },
+      }
+      and given is some(Approval { checked })
+      and checked.wanted == asked
       and is_safe_to_change(
-        known.station,
-        known.flights(),
+        checked.known.station,
+        checked.known.flights(),
         booking.spared(),
         booking.period.value,
-        wanted,
+        period,
       )
   }
 
-  held = booking.period.value
-  if held.contains(wanted) { return true }
+  held = Held { id: booking.id, period: booking.period.value }
+  if held.period.contains(period) { return }
 
-  known = airport.load(edit tx, inputs.plannable(wanted), leaving_out: booking.id)
-  windows.allow_change(known.station, known.flights(), booking.spared(), held, wanted)
+  wanted = Wanted { spared: booking.spared(), period: inputs.plannable(period), replaces: held }
+  approval.require_current(edit tx, wanted, given)
 }
 
 fn cancel_booking(caller: SignedIn<Text>, edit tx: Tx, id: Int) {

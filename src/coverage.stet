@@ -179,7 +179,7 @@ pub fn standby_of_short_flights(
 }
 
 // Returns `period`, stretched over the standby period of each flight that it overlaps.
-fn reach_of(flights: [Flight], period: Period) -> Period {
+pub fn reach_of(flights: [Flight], period: Period) -> Period {
   claim every flight in flights {
     if share_a_moment(flight.standby, period) {
       result.starts_at <= flight.standby.starts_at and flight.standby.ends_at <= result.ends_at

@@ -11,7 +11,7 @@ import server/db { Db, Tx }
 import server/http
 import ./access { Role }
 import ./accounts
-import ./airport
+import ./approval { Approval, Wanted }
 import ./bookings
 import ./choice { is_safe_to_book }
 import ./database
@@ -25,15 +25,16 @@ import ./schedule
 import ./sparing
 import ./timeline
 
-// A booking is saved only if it's safe by the records that its own transaction read for its period,
-// which include the bookings made before it. This can't say `inside db.change`, since one call of
-// that runs the transaction again after a conflict.
+// A booking is saved only if it's safe by the records that were read for it, and its own
+// transaction finds that no time has been booked since. This can't say `inside db.change`, since
+// one call of that runs the transaction again after a conflict.
 claim before bookings.save(_, _, spared, period, _) inside bookings.book {
   not bookings.save called
-    and last airport.load(_, asked, left_out) returned known
-    and asked == period
-    and left_out is none
-    and is_safe_to_book(known.station, known.flights(), spared, period)
+    and last approval.require_current(_, wanted, given) returned _
+    and wanted == Wanted { spared, period }
+    and given is some(Approval { checked })
+    and checked.wanted == wanted
+    and is_safe_to_book(checked.known.station, checked.known.flights(), spared, period)
 }
 
 // Assigning crews can take many seconds. On a request's own core that would hold up other requests,

@@ -594,6 +594,36 @@ test "a retry doesn't book twice, even if a reply is lost" {
   })
 }
 
+test "a retry that comes while the booking is being checked gets the same reply" {
+  with_server(() => {
+    open_station()
+    client = chief().with_header("idempotency-key", "k")
+    replies = simulate(only: [], () => {
+      tasks.map_index(2, _ => book(client, "/vehicles/1", "09:00", "11:00"))
+    })
+
+    expect replies.map(reply => reply.status()) == [201, 201]
+    for reply in replies {
+      expect chief().get("/bookings").json_at("items") == "[{reply.body}]"
+    }
+  })
+}
+
+test "a truck that's removed while its booking is being checked leaves no booking" {
+  with_server(() => {
+    open_station()
+    statuses = simulate(only: [], () => {
+      tasks.map_index(2, n => match n {
+        0 => book(chief(), "/vehicles/1", "09:00", "11:00").status()
+        else => chief().delete("/vehicles/1").status()
+      })
+    })
+
+    expect statuses == [201, 204] or statuses == [404, 204]
+    expect chief().get("/bookings").int_at("items.size") == 0
+  })
+}
+
 test "a booking outlasts a restart, and a later breakdown shows as a shortfall" {
   with_server(() => {
     open_station()
@@ -1134,6 +1164,19 @@ test "two changes to one booking at once both take effect, unless they'd leave i
     } else {
       expect outcome is (200, 400, "12:00-13:00") | (400, 200, "09:00-11:00")
     }
+  })
+}
+
+test "a booking that's cut short while it's being extended doesn't get that time back unchecked" {
+  with_server(() => {
+    open_booked_station()
+    add_outage(crash_2, "11:00", "13:00")
+    statuses = simulate(only: [], () => {
+      tasks.map(["14:00", "11:00"], until => chief().patch(pump_test, ending(until)).status())
+    })
+
+    expect statuses == [200, 200] or statuses == [409, 200]
+    expect all_bookings() == ["09:00-11:00 pump test"]
   })
 }
 

@@ -68,6 +68,12 @@ def cut_beside(vehicles, minutes):
     assert listed("/bookings") == [booking] + [saved for _, saved in others.result()]
 
 
+def expect_given_up(minutes):
+    began = time.monotonic()
+    assert book(1, minutes)[0] == 503
+    assert 20 <= time.monotonic() - began < 25 and listed("/bookings") == []
+
+
 with running():
     enter_station()
     cut_beside(range(2, 10), DAYS * DAY)
@@ -78,3 +84,4 @@ with running():
     expect_saved(lambda: book(1, DAY), 201, DAY)
     _, hour = book(1, 60)
     expect_saved(lambda: call("PATCH", f"/bookings/{hour['id']}", {"ends_at": at(2 * DAY)}), 200, 2 * DAY)
+    expect_given_up(DAYS * DAY)
