@@ -340,9 +340,6 @@ pub spec fn levels_met(provided: Protection, levels: [Protection]) -> Int {
 // The lowest percentage that's provided of any need. It stops at 100, so that it doesn't choose
 // between crews that meet every level.
 pub spec fn share_of(provided: Protection, levels: [Protection]) -> Int {
-  claim result <= 100 and every level in levels { result <= share_of_level(provided, level) }
-  claim result == 100 or any level in levels { result == share_of_level(provided, level) }
-
   last = levels.last() else return 100
   min(share_of(provided, levels[..levels.size - 1]), share_of_level(provided, last))
 }

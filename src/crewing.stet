@@ -5,7 +5,7 @@
 // matches firefighters to seats.
 part reseating
 
-import ./choice { preferred }
+import ./choice { preferred, share_of, share_of_level }
 import ./demand { Demand }
 import ./rules { is_at_least }
 import ./station { Crew, Posting, Protection, ReadyFirefighter, ReadyVehicle }
@@ -51,9 +51,18 @@ pub fn choose(lineups: [Lineup], demand: Demand) -> read Lineup {
     every level in demand.on_standby() { is_at_least(result.protection, level) }
   }
 
+  needed = demand.highest()
+  prove every has: Protection {
+    if is_at_least(has, Protection {}) {
+      share_of(has, demand.on_standby()) == share_of_level(has, needed)
+    }
+  } by {
+    choice.highest_needs_set_the_share(has, demand.on_standby())
+  }
+
   lineups.max_by(lineup => {
     has = lineup.protection
-    (demand.flights_met_by(has), demand.share_met_by(has), tie_break(has))
+    (demand.flights_met_by(has), has.share_of(needed), tie_break(has))
   }) else panic("there's always a lineup, even if it has no crews")
 }
 

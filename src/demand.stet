@@ -1,5 +1,8 @@
 // Follows what the flights on standby require, as time moves forward.
-import ./choice { highest_of, levels_at, levels_met, share_of }
+part proofs/demand
+
+import ./choice { highest_of, levels_at, levels_met }
+import ./rules { is_at_least, is_during }
 import ./station { Flight, Protection }
 
 // At this moment, there's one more flight of this level on standby, or one fewer.
@@ -14,6 +17,9 @@ pub type Demand {
   taken: Size,
   counts: Map<Protection, Int>,
 }
+  claim are_in_order(@steps) and add_up_to(@steps, @flights)
+  claim have_come(@steps, @taken, @now) and are_totals_of(@counts, @steps[..@taken])
+  claim are_counts_of(@counts, levels_at(@flights, @now))
 
 pub spec fn Demand.on_standby(self) -> [Protection] { levels_at(@flights, @now) }
 
@@ -21,14 +27,17 @@ pub fn Demand.new(flights: [Flight], now: Moment) -> Demand {
   claim result.flights == flights and result.now == now
 
   var steps = List<Step>()
-  for Flight { standby, required } in flights {
+  for done, Flight { standby, required } in flights {
+    invariant add_up_to(steps, flights[..done])
+
     steps.push(Step { at: standby.starts_at, level: required, change: 1 })
     steps.push(Step { at: standby.ends_at, level: required, change: -1 })
   }
 
-  steps.sort_by(step => step.at)
+  steps.sort_by_int(step => step.at.micros())
   var counts = Map<Protection, Int>()
   taken = take_steps(steps, 0, now, edit counts)
+  proof totals_are_counts(flights, steps, taken, now, counts)
   Demand { flights, now, steps, taken, counts }
 }
 
@@ -38,17 +47,24 @@ pub fn Demand.advance_to(edit self, now: Moment) {
 
   @now = now
   @taken = take_steps(@steps, @taken, now, edit @counts)
+  proof totals_are_counts(@flights, @steps, @taken, now, @counts)
 }
 
 // Counts the steps from `first` that have come by `now`, and returns the position of the next.
 fn take_steps(steps: [Step], first: Size, now: Moment, edit counts: Map<Protection, Int>) -> Size {
+  proved require have_come(steps, first, now) and are_totals_of(counts, steps[..first])
+  claim have_come(steps, result, now) and (result == steps.size or now < steps[result].at)
+  claim are_totals_of(counts, steps[..result])
+
   var next = first
   while steps.get(next) is some(step) and step.at <= now {
-    counts[step.level] = (counts.get(step.level) else 0) + step.change
+    invariant have_come(steps, next, now) and are_totals_of(counts, steps[..next])
+
+    count = (counts.get(step.level) else 0) + step.change
+    if count == 0 { _ = counts.swap_remove(step.level) } else { counts[step.level] = count }
     next += 1
   }
 
-  counts.retain((_, count) => count != 0)
   next
 }
 
@@ -67,15 +83,8 @@ pub fn Demand.flights_met_by(self, has: Protection) -> Int {
     if has.meets(level) { met += count }
   }
 
+  proof counts_add_up(@counts.entry_list(), @on_standby(), has)
   met
-}
-
-pub fn Demand.share_met_by(self, has: Protection) -> Int {
-  claim result == share_of(has, @on_standby())
-
-  var share = 100
-  for level, _ in @counts { share = min(share, has.share_of(level)) }
-  share
 }
 
 // The least protection that meets every flight's level.
@@ -84,6 +93,9 @@ pub fn Demand.highest(self) -> Protection {
 
   var most = Protection {}
   for level, _ in @counts {
+    invariant is_at_least(highest_of(@on_standby()), most) and is_at_least(most, Protection {})
+    invariant every done, _ in @counts { _rest.has(done) or is_at_least(most, done) }
+
     most = Protection {
       vehicles: max(most.vehicles, level.vehicles),
       water_liters: max(most.water_liters, level.water_liters),
@@ -91,5 +103,7 @@ pub fn Demand.highest(self) -> Protection {
     }
   }
 
+  prove every level in @on_standby() { is_at_least(most, level) }
+  prove is_at_least(most, highest_of(@on_standby()))
   most
 }

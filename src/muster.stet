@@ -78,6 +78,7 @@ pub fn Muster.crews_for(edit self, unposted: Lineup, demand: Demand) -> List<Cre
   // unposted lineup give exactly as much, or else they'd have been chosen over it.
   can_cover = demand.levels().all(level => unposted.protection.meets(level))
   goal = if can_cover { demand.highest() } else { unposted.protection }
+  prove goal == choice.goal_of(unposted.protection, demand.on_standby())
   if not @found.has(goal) {
     @found[goal] = crewing.least_moved(@vehicles, @firefighters, @lineups, @postings, goal)
   }

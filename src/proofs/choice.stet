@@ -19,6 +19,26 @@ proof fn same_lineups(one: Station, moment: Moment, other: Station, other_moment
   claim lineups_at(one, moment) == lineups_at(other, other_moment)
 }
 
+// The lowest percentages are those of the highest needs.
+pub proof fn highest_needs_set_the_share(has: Protection, levels: [Protection]) {
+  require is_at_least(has, Protection {})
+  claim share_of(has, levels) == share_of_level(has, highest_of(levels))
+
+  if levels.last() is some(last) {
+    highest_needs_set_the_share(has, levels[..levels.size - 1])
+    others = highest_of(levels[..levels.size - 1])
+    percentage_of_higher(has.vehicles, others.vehicles, last.vehicles)
+    percentage_of_higher(has.water_liters, others.water_liters, last.water_liters)
+    percentage_of_higher(has.foam_liters, others.foam_liters, last.foam_liters)
+  }
+}
+
+proof fn percentage_of_higher(provided: Int, one: Int, other: Int) {
+  require provided >= 0
+  claim percentage(provided, max(one, other))
+    == min(percentage(provided, one), percentage(provided, other))
+}
+
 pub spec fn change_only_at(postings: [Posting], moments: [Moment]) -> Bool {
   every posting in postings {
     moments.has(posting.period.starts_at) and moments.has(posting.period.ends_at)
@@ -68,7 +88,17 @@ pub proof fn crews_last(
   }
 
   muster_lasts(station, postings, changes, now, later)
-  prove levels_at(flights, later) == levels_at(flights, now)
+  prove every flight in flights {
+    is_during(later, flight.standby) == is_during(now, flight.standby)
+  }
+
+  prove levels_at(flights, later) == levels_at(flights, now) by {
+    filter_same(
+      flights,
+      flight => is_during(later, flight.standby),
+      flight => is_during(now, flight.standby),
+    )
+  }
 }
 
 pub proof fn same_cover(
