@@ -67,8 +67,8 @@ def wait_until_up():
 
 
 @contextmanager
-def running():
-    server = subprocess.Popen([os.environ["PROGRAM"]], env={**os.environ, "ADMIN_TOKEN": TOKEN})
+def running(log=None):
+    server = subprocess.Popen([os.environ["PROGRAM"]], env={**os.environ, "ADMIN_TOKEN": TOKEN}, stderr=log)
     try:
         wait_until_up()
         yield
