@@ -39,9 +39,9 @@ None.
 - Any time that a changed booking gains has to be inside a window, worked out with the time that it gives up already free and the time that it keeps still booked. So it can't gain time that a flight needs, and the time that it keeps isn't checked again. A change that gains no time isn't compared with any other record.
 - A change to a booking gets 404 if it's unknown, else 403 for another trade, else 400 for its fields, else `no_window`.
 - A window is only offered while the vehicle is serviceable or the firefighter is on shift, and isn't already booked.
-- A firefighter's shifts can't overlap. Sickness is recorded by shortening or removing a shift.
+- A firefighter's shifts can't overlap, and the 409 says so. Sickness is recorded by shortening or removing a shift.
 - A flight is refused until its category has a level. A level can't be removed, and a higher category isn't forced to require more than a lower one.
-- A flight is known by its number and time. An import adds flights and updates their categories, all or nothing, and never removes or moves one.
+- A flight is known by its number and time. An import adds flights and updates their categories, all or nothing, and never removes or moves one. Imports and changes to flights that arrive together take turns.
 - No history is kept. A change to a level, a tank or a qualification applies to past times too, and removing a vehicle or a firefighter removes their outages, shifts, bookings and postings. Past times can be reported on and booked like any others.
 - A report or a booking has to lie within the years 0 to 9999, in UTC.
 - A qualification is 1 to 40 lower-case letters, digits or hyphens. Call signs are unique.

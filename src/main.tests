@@ -211,18 +211,22 @@ test "a watch officer records what a firefighter can operate" {
   })
 }
 
+fn expect_overlap(reply: Reply) {
+  expect reply.status() == 409 and reply.text_at("error").contains("overlaps another shift")
+}
+
 test "a firefighter's shifts may meet, but not overlap" {
   with_server(() => {
     officer = hire("olga", :watch_officer)
     (ann, bo) = (add_firefighter("Ann", []), add_firefighter("Bo", []))
     morning = created(post_shift(officer, ann, "08:00", "12:00"))
     _ = created(post_shift(officer, bo, "08:00", "12:00"))
-    expect post_shift(officer, ann, "11:59", "16:00").status() == 409
+    expect_overlap(post_shift(officer, ann, "11:59", "16:00"))
     expect post_shift(officer, ann, "16:00", "12:00").status() == 400
     afternoon = created(post_shift(officer, ann, "12:00", "16:00"))
     expect officer.get("/shifts?from={at("12:00")}").int_at("items.size") == 1
 
-    expect officer.patch("/shifts/{morning}", ending("13:00")).status() == 409
+    expect_overlap(officer.patch("/shifts/{morning}", ending("13:00")))
     expect officer.delete("/shifts/{afternoon}").status() == 204
     expect officer.patch("/shifts/{morning}", ending("13:00")).text_at("ends_at") == at("13:00")
   })

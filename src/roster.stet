@@ -68,25 +68,48 @@ fn list_shifts(_: SignedIn<Text>, since: Since, paging: Paging) -> Page<Shift> {
   db.page<Shift>(rows, "starts_at, id", paging.page())
 }
 
-// The table refuses a shift that overlaps another of theirs, with 409. Otherwise someone who was
-// sent home from one would still count as on duty for the other.
 fn add_shift(officer: WatchOfficer, edit tx: Tx, id: Int, new: Period) -> Created<Shift> {
-  firefighter_id =
-    error.found(tx.one<Int>("select id from {access.firefighters()} where id = {id}"))
-  Created(row.required(tx.execute_one<Shift>("""
+  lock_firefighter(officer, edit tx, id)
+  saved = tx.execute_one<Shift>("""
     insert into {access.shifts_for(officer)} (firefighter_id, starts_at, ends_at)
-    values ({firefighter_id}, {new.starts_at}, {new.ends_at})
+    values ({id}, {new.starts_at}, {new.ends_at})
     returning *
-    """)))
+    """) catch e {
+    fail explain_overlap(e)
+  }
+
+  Created(row.required(saved))
 }
 
 fn change_shift(officer: WatchOfficer, edit tx: Tx, id: Int, patch: Patch<Period>) -> Shift {
   before = error.found(tx.find<Shift>(access.shifts(), id))
-  after = Shift { ..before, period: Flat(patch.applied_to(before.period.value)) }
-  tx.save(access.shifts_for(officer), before, after)
-  after
+  period = patch.applied_to(before.period.value)
+  lock_firefighter(officer, edit tx, before.firefighter_id)
+  saved = tx.execute_one<Shift>("""
+    update {access.shifts_for(officer)}
+    set starts_at = {period.starts_at}, ends_at = {period.ends_at}
+    where id = {id}
+    returning *
+    """) catch e {
+    fail explain_overlap(e)
+  }
+
+  row.required(saved)
 }
 
 fn remove_shift(officer: WatchOfficer, edit tx: Tx, id: Int) {
   tx.must_change("delete from {access.shifts_for(officer)} where id = {id}")
+}
+
+// Fails with 404 if they're unknown. Without the lock, two requests could each wait for a shift
+// that the other had written.
+fn lock_firefighter(officer: WatchOfficer, edit tx: Tx, id: Int) {
+  _ = error.found(tx.find_for_update<Firefighter>(access.firefighters_for(officer), id))
+}
+
+// The table refuses a shift that overlaps another of theirs. Otherwise someone who was sent home
+// from one would still count as on duty for the other.
+fn explain_overlap(take e: error.Error) -> error.Error {
+  if e.cause != :duplicate("one_shift_at_a_time") { return e }
+  error.conflict("That shift overlaps another shift of theirs.")
 }

@@ -9,6 +9,7 @@ import server/row
 import server/row_ids { Id }
 import server/verbs { Verbs }
 import ./access { Flights, Scheduler }
+import ./database
 import ./inputs { Category, Name, Paging, Since }
 
 pub fn add_routes(edit router: http.Router<Text>) {
@@ -52,6 +53,7 @@ fn change_flight(scheduler: Scheduler, edit tx: Tx, id: Int, patch: Patch<Detail
   details = patch.applied_to(before.details.value)
   require_levels(edit tx, [details])
   after = Flight { id: before.id, details: Flat(details) }
+  database.take_turn(edit tx, "flight")
   tx.save(access.flights_for(scheduler), before, after)
   after
 }
@@ -73,6 +75,7 @@ fn import_flights(scheduler: Scheduler, edit tx: Tx, sent: Import) -> Imported {
   }
 
   require_levels(edit tx, sent.flights)
+  database.take_turn(edit tx, "flight")
   saved = tx.insert_all(
     access.flights_for(scheduler),
     sent.flights,
