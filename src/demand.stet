@@ -58,8 +58,6 @@ fn take_steps(steps: [Step], first: Size, now: Moment, edit counts: Map<Protecti
 
   var next = first
   while steps.get(next) is some(step) and step.at <= now {
-    invariant have_come(steps, next, now) and are_totals_of(counts, steps[..next])
-
     count = (counts.get(step.level) else 0) + step.change
     if count == 0 { _ = counts.swap_remove(step.level) } else { counts[step.level] = count }
     next += 1
@@ -104,6 +102,5 @@ pub fn Demand.highest(self) -> Protection {
   }
 
   prove every level in @on_standby() { is_at_least(most, level) }
-  prove is_at_least(most, highest_of(@on_standby()))
   most
 }

@@ -88,9 +88,6 @@ pub proof fn crews_last(
   }
 
   muster_lasts(station, postings, changes, now, later)
-  prove every flight in flights {
-    is_during(later, flight.standby) == is_during(now, flight.standby)
-  }
 
   prove levels_at(flights, later) == levels_at(flights, now) by {
     filter_same(

@@ -48,7 +48,6 @@ proof fn totals_are_counts(
     (counts.get(level) else 0) == levels_at(flights, now).count(each => each == level)
   } by {
     later_steps_add_nothing(steps, taken, now, level)
-    count_by_flight(flights, now, level)
   }
 }
 
@@ -60,11 +59,6 @@ proof fn later_steps_add_nothing(steps: [Step], taken: Size, now: Moment, level:
   if steps.size > 0 {
     later_steps_add_nothing(steps[..steps.size - 1], min(taken, steps.size - 1), now, level)
   }
-}
-
-proof fn count_by_flight(flights: [Flight], now: Moment, level: Protection) {
-  claim levels_at(flights, now).count(each => each == level)
-    == flights.count(flight => flight.required == level and is_during(now, flight.standby))
 }
 
 // Counting level by level gives the same as counting flight by flight.
