@@ -56,8 +56,9 @@ fn add_routes(edit router: http.Router<Text>) {
   schedule.add_routes(edit router)
   bookings.add_routes(edit router)
 
-  // A month's report at a busy airport takes seconds, and goes on behind other requests.
-  router.with(http.Options { slow: :finish }, planning => {
+  // A month's report at a busy airport takes seconds, and goes on behind other requests. Just
+  // writing its JSON can take all of the usual 250 ms.
+  router.with(http.Options { slow: :finish, cpu: 2s }, planning => {
     reports.add_routes(edit planning)
     sparing.add_routes(edit planning)
   })
