@@ -1,7 +1,7 @@
 # Notes
 
 ## Open questions
-None.
+- Should an outage or another fact that's recorded while a booking is being checked make the check start again? For now it doesn't, so that a busy schedule can't hold bookings up. The booking is saved as if it had come first, and any flight that's then short shows as a shortfall.
 
 ## What must always hold
 1. A truck counts only while it's serviceable and every seat has an on-duty firefighter who is qualified for it.
