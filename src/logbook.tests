@@ -1,6 +1,5 @@
 // Draws an airport and enters it through the routes. The logbook keeps all that was entered, so the
 // model's answers don't depend on which rows the server thinks that it needs.
-import json
 import random
 import server/scenarios { Reply, TestClient }
 import ./period { Period }
@@ -8,6 +7,8 @@ import ./samples {
   Score, best_score, can_cover_all, falls_in, is_enough, is_present, level, provided, resources_of,
   sent_away, truck,
 }
+import ./scenes/helpers/bodies
+import ./scenes/helpers/replies { created }
 import ./station { Firefighter, Flight, Posting, Protection, Resource, Station }
 
 data Level { required: Protection, minutes_before: Int, minutes_after: Int }
@@ -130,11 +131,6 @@ pub fn Logbook.random_question(self, edit rng: random.Rng) -> Period {
 
 const skills: List<Text> = ["driver", "turret"]
 
-fn created(reply: Reply) -> Int {
-  expect reply.status() == 201
-  reply.int_at("id")
-}
-
 pub fn path_of(resource: Resource) -> Text {
   match resource {
     :vehicle(id) => "/vehicles/{id}"
@@ -157,39 +153,29 @@ pub fn Logbook.set_levels(edit self, chief: TestClient, edit rng: random.Rng) {
 
 // A standby period is anything from a minute to two days long, and may be all on one side.
 fn Logbook.set_level(edit self, chief: TestClient, category: Int, edit rng: random.Rng) {
-  required = level(rng.below(3), rng.below(8), rng.below(8))
+  (vehicles, water, foam) = (rng.below(3), rng.below(8), rng.below(8))
   (minutes_before, minutes_after) =
     ([0, 15, 180, 1440][rng.below(4)], [1, 60, 420, 1440][rng.below(4)])
-  body = json.object()
-    .put("vehicles", required.vehicles)
-    .put("water_liters", required.water_liters)
-    .put("foam_liters", required.foam_liters)
-    .put("standby_minutes_before", minutes_before)
-    .put("standby_minutes_after", minutes_after)
-  expect chief.put("/levels/{category}", body.finish()).status() == 200
-  @levels[category] = Level { required, minutes_before, minutes_after }
+  body = bodies.level(vehicles, water, foam, minutes_before, minutes_after)
+  expect chief.put("/levels/{category}", body).status() == 200
+  @levels[category] = Level {
+    required: level(vehicles, water, foam),
+    minutes_before,
+    minutes_after,
+  }
 }
 
 fn Logbook.add_vehicle(edit self, chief: TestClient, edit rng: random.Rng) {
   seats = List.filled_by(1 + rng.below(2), _ => copy skills[rng.below(2)])
   var vehicle = truck(rng.below(9), rng.below(9), seats)
-  body = json.object()
-    .put("call_sign", "Crash {@station.vehicles.size}")
-    .put("water_liters", vehicle.water_liters)
-    .put("foam_liters", vehicle.foam_liters)
-    .put("seats", seats)
-  id = created(chief.post("/vehicles", body.finish()))
+  call_sign = "Crash {@station.vehicles.size}"
+  body = bodies.vehicle(call_sign, vehicle.water_liters, vehicle.foam_liters, seats)
+  id = created(chief.post("/vehicles", body))
   for _ in 0..rng.below(3) {
-    var outage = random_period(edit rng)
-    var details = json.object().put("starts_at", outage.starts_at).put("reason", "pump seal")
-    if rng.below(5) == 0 {
-      outage = Period { starts_at: outage.starts_at, ends_at: outage.starts_at + 24h * 1000 }
-    } else {
-      details = details.put("ends_at", outage.ends_at)
-    }
-
-    _ = created(chief.post("/vehicles/{id}/outages", details.finish()))
-    vehicle.away.push(outage)
+    Period { starts_at, ends_at } = random_period(edit rng)
+    until: Moment? = if rng.below(5) == 0 { none } else { ends_at }
+    _ = created(chief.post("/vehicles/{id}/outages", bodies.outage(starts_at, until)))
+    vehicle.away.push(Period { starts_at, ends_at: until else (starts_at + 24h * 1000) })
   }
 
   @station.vehicles[id] = vehicle
@@ -198,12 +184,11 @@ fn Logbook.add_vehicle(edit self, chief: TestClient, edit rng: random.Rng) {
 // They're mostly on duty, with short breaks or none between their shifts.
 fn Logbook.add_firefighter(edit self, chief: TestClient, edit rng: random.Rng) {
   var person = Firefighter { qualifications: skills.filter(_ => rng.below(4) > 0), shifts: [] }
-  body = json.object().put("name", "Ann").put("qualifications", person.qualifications)
-  id = created(chief.post("/firefighters", body.finish()))
+  id = created(chief.post("/firefighters", bodies.firefighter("Ann", person.qualifications)))
   var starts_at = random_moment(edit rng) - 72h
   for _ in 0..3 {
     shift = Period { starts_at, ends_at: starts_at + 1h * (30 + rng.below(40)) }
-    _ = created(chief.post("/firefighters/{id}/shifts", json.encode(shift)))
+    _ = created(chief.post("/firefighters/{id}/shifts", bodies.period(starts_at, shift.ends_at)))
     person.shifts.push(shift)
     starts_at = shift.ends_at + [0s, 1us, 1h, 6h][rng.below(4)]
   }
@@ -219,12 +204,8 @@ pub fn Logbook.post_crews(edit self, chief: TestClient, edit rng: random.Rng) {
       vehicle_id = rng.choice(@station.vehicles.keys()) else panic("a drawn airport has vehicles")
       period = Period { starts_at, ends_at: starts_at + 1h * (20 + rng.below(40)) }
       starts_at = period.ends_at + [0s, 1us, 1h, 6h][rng.below(4)]
-      crew: List<Int> = [firefighter_id]
-      body = json.object()
-        .put("firefighter_ids", crew)
-        .put("starts_at", period.starts_at)
-        .put("ends_at", period.ends_at)
-      reply = chief.post("/vehicles/{vehicle_id}/postings", body.finish())
+      body = bodies.postings([firefighter_id], period.starts_at, period.ends_at)
+      reply = chief.post("/vehicles/{vehicle_id}/postings", body)
       if @station.vehicles[vehicle_id].seats.any(seat => person.qualifications.has(seat)) {
         expect reply.status() == 201
         @postings.push(Posting { vehicle_id, firefighter_id, period })
@@ -237,11 +218,8 @@ pub fn Logbook.post_crews(edit self, chief: TestClient, edit rng: random.Rng) {
 
 fn Logbook.add_flight(edit self, chief: TestClient, edit rng: random.Rng) {
   movement = Movement { scheduled_at: random_moment(edit rng), category: 1 + rng.below(3) }
-  body = json.object()
-    .put("number", "AB {@movements.size}")
-    .put("scheduled_at", movement.scheduled_at)
-    .put("category", movement.category)
-  @movements[created(chief.post("/flights", body.finish()))] = movement
+  body = bodies.flight("AB {@movements.size}", movement.scheduled_at, movement.category)
+  @movements[created(chief.post("/flights", body))] = movement
 }
 
 // ## Bookings
@@ -249,11 +227,8 @@ fn Logbook.add_flight(edit self, chief: TestClient, edit rng: random.Rng) {
 pub data Booking { spared: Resource, period: Period }
 
 pub fn Booking.send(self, client: TestClient) -> Reply {
-  body = json.object()
-    .put("starts_at", @period.starts_at)
-    .put("ends_at", @period.ends_at)
-    .put("reason", "planned")
-  client.post("{path_of(@spared)}/bookings", body.finish())
+  body = bodies.booking(@period.starts_at, @period.ends_at, "planned")
+  client.post("{path_of(@spared)}/bookings", body)
 }
 
 // It's mostly a whole window in `wanted`, or one that runs a microsecond over.

@@ -4,6 +4,7 @@ import keys { FakeKeys }
 import random
 import sql
 import tasks
+import time
 import server/access_test { Customer }
 import server/db { Schema }
 import server/request_search
@@ -14,6 +15,8 @@ import ./audit
 import ./logbook
 import ./period { Period }
 import ./samples
+import ./scenes/helpers/bodies
+import ./scenes/helpers/replies { created }
 import ./station { Crew }
 
 with scenarios
@@ -32,14 +35,10 @@ fn with_token(name: Str, token: Str) -> TestClient {
 
 fn chief() -> TestClient { with_token("chief", admin_token) }
 
-// Returns the id of what a request made.
-fn created(reply: Reply) -> Int {
-  expect reply.status() == 201
-  reply.int_at("id")
-}
-
 // A time such as "10:15" on the day of the tests, as the server writes it.
 fn at(clock: Str) -> Text { "2027-03-02T{clock}:00.000Z" }
+
+fn moment_at(clock: Str) -> Moment { time.parse(at(clock)) else panic("that isn't a time of day") }
 
 // ## Accounts
 
@@ -88,18 +87,8 @@ test "nobody but a chief learns anything of an account or its token" {
 // ## Levels
 
 // A flight's standby period is from 15 minutes before its time until 15 minutes after.
-fn level_body(vehicles: Int, water: Int, foam: Int) -> Text {
-  json.object()
-    .put("vehicles", vehicles)
-    .put("water_liters", water)
-    .put("foam_liters", foam)
-    .put("standby_minutes_before", 15)
-    .put("standby_minutes_after", 15)
-    .finish()
-}
-
 fn set_level(category: Int, vehicles: Int, water: Int, foam: Int) {
-  expect chief().put("/levels/{category}", level_body(vehicles, water, foam)).status() == 200
+  expect chief().put("/levels/{category}", bodies.level(vehicles, water, foam)).status() == 200
 }
 
 test "the chief sets and replaces a level, and the others only read it" {
@@ -107,7 +96,7 @@ test "the chief sets and replaces a level, and the others only read it" {
     officer = hire("olga", :watch_officer)
     set_level(7, 1, 1, 1)
     set_level(7, 2, 12_100, 726)
-    expect officer.put("/levels/7", level_body(0, 0, 0)).status() == 403
+    expect officer.put("/levels/7", bodies.level(0, 0, 0)).status() == 403
     expect officer.get("/levels").json_at("items")
       == `[{"category":7,"vehicles":2,"water_liters":12100,"foam_liters":726,`
         + `"standby_minutes_before":15,"standby_minutes_after":15}]`
@@ -116,8 +105,8 @@ test "the chief sets and replaces a level, and the others only read it" {
 
 test "a level can't be negative, or have a standby period that misses the flight" {
   with_server(() => {
-    expect chief().put("/levels/7", level_body(2, -1, 726)).status() == 400
-    ends_early = level_body(2, 1, 1).replace(`after":15`, `after":0`)
+    expect chief().put("/levels/7", bodies.level(2, -1, 726)).status() == 400
+    ends_early = bodies.level(2, 1, 1, minutes_after: 0)
     expect chief().put("/levels/7", ends_early).status() == 400
     expect chief().get("/levels").int_at("items.size") == 0
   })
@@ -126,12 +115,7 @@ test "a level can't be negative, or have a standby period that misses the flight
 // ## Vehicles and outages
 
 fn post_vehicle(call_sign: Str, water: Int, foam: Int, seats: List<Text>) -> Reply {
-  body = json.object()
-    .put("call_sign", call_sign)
-    .put("water_liters", water)
-    .put("foam_liters", foam)
-    .put("seats", seats)
-  chief().post("/vehicles", body.finish())
+  chief().post("/vehicles", bodies.vehicle(call_sign, water, foam, seats))
 }
 
 fn add_vehicle(call_sign: Str, water: Int, foam: Int, seats: List<Text>) -> Int {
@@ -139,8 +123,7 @@ fn add_vehicle(call_sign: Str, water: Int, foam: Int, seats: List<Text>) -> Int 
 }
 
 fn post_outage(client: TestClient, vehicle: Int, from: Str) -> Reply {
-  body = json.object().put("starts_at", at(from)).put("reason", "pump seal")
-  client.post("/vehicles/{vehicle}/outages", body.finish())
+  client.post("/vehicles/{vehicle}/outages", bodies.outage(moment_at(from)))
 }
 
 fn ending(until: Str) -> Text { json.object().put("ends_at", at(until)).finish() }
@@ -188,13 +171,11 @@ test "a mechanic opens an outage, and ends it later" {
 // ## Firefighters and shifts
 
 fn add_firefighter(name: Str, qualifications: List<Text>) -> Int {
-  body = json.object().put("name", name).put("qualifications", qualifications)
-  created(chief().post("/firefighters", body.finish()))
+  created(chief().post("/firefighters", bodies.firefighter(name, qualifications)))
 }
 
 fn post_shift(client: TestClient, firefighter: Int, from: Str, until: Str) -> Reply {
-  body = json.object().put("starts_at", at(from)).put("ends_at", at(until))
-  client.post("/firefighters/{firefighter}/shifts", body.finish())
+  client.post("/firefighters/{firefighter}/shifts", lasting(from, until))
 }
 
 test "a watch officer records what a firefighter can operate" {
@@ -235,11 +216,7 @@ test "a firefighter's shifts may meet, but not overlap" {
 // ## Flights
 
 fn flight_body(number: Str, clock: Str, category: Int) -> Text {
-  json.object()
-    .put("number", number)
-    .put("scheduled_at", at(clock))
-    .put("category", category)
-    .finish()
+  bodies.flight(number, moment_at(clock), category)
 }
 
 fn add_flight(number: Str, clock: Str, category: Int) -> Int {
@@ -389,7 +366,7 @@ test "a change of level, qualification or tank shows in the next report" {
 test "a standby period may have unequal sides" {
   with_server(() => {
     open_station()
-    early = level_body(1, 1, 1).replace(`before":15`, `before":240`)
+    early = bodies.level(1, 1, 1, minutes_before: 240)
     expect chief().put("/levels/1", early).status() == 200
     _ = add_flight("AB 1", "09:00", 1)
     for minute in [span("05:00", "05:01"), span("09:14", "09:15")] {
@@ -414,8 +391,8 @@ test "a flight is short if a much later one takes its crew, however little is as
   with_server(() => {
     _ = (add_vehicle("Foam", 1, 9, ["driver"]), add_vehicle("Water", 9, 1, ["driver"]))
     _ = created(post_shift(chief(), add_firefighter("Ann", ["driver"]), "00:00", "23:00"))
-    lingering = level_body(1, 1, 9).replace(`after":15`, `after":240`)
-    early = level_body(1, 9, 1).replace(`before":15`, `before":240`)
+    lingering = bodies.level(1, 1, 9, minutes_after: 240)
+    early = bodies.level(1, 9, 1, minutes_before: 240)
     expect chief().put("/levels/1", lingering).status() == 200
     expect chief().put("/levels/2", early).status() == 200
     _ = (add_flight("Needs foam", "06:00", 1), add_flight("Needs water", "13:30", 2))
@@ -439,7 +416,7 @@ test "a flight at the last minute of the calendar is reported like any other" {
 
 test "a report on the last moment that can be stored is refused" {
   with_server(() => {
-    prompt = level_body(1, 1, 1).replace(`before":15`, `before":0`)
+    prompt = bodies.level(1, 1, 1, minutes_before: 0)
     expect chief().put("/levels/1", prompt).status() == 200
     last = `{"number":"AB 1","scheduled_at":"+020237-04-25T10:45:03.423488Z","category":1}`
     _ = created(chief().post("/flights", last))
@@ -463,8 +440,7 @@ test "a report has the whole standby period in the years 0 to 9999, and is refus
         continue
       }
 
-      flight = json.object().put("number", "AB 1").put("scheduled_at", moment).put("category", 1)
-      id = created(chief().post("/flights", flight.finish()))
+      id = created(chief().post("/flights", bodies.flight("AB 1", moment, 1)))
       reply = chief().get(path)
       expect reply.text_at("items.0.standby.starts_at") == "{moment - 15m}"
       expect reply.text_at("items.0.standby.ends_at") == "{moment + 15m}"
@@ -512,8 +488,7 @@ test "no window is offered in a standby period that turns short after the search
 // ## Bookings
 
 fn book(client: TestClient, path: Str, from: Str, until: Str, reason: Str = "planned") -> Reply {
-  body = json.object().put("starts_at", at(from)).put("ends_at", at(until)).put("reason", reason)
-  client.post("{path}/bookings", body.finish())
+  client.post("{path}/bookings", bodies.booking(moment_at(from), moment_at(until), reason))
 }
 
 test "a booking has to lie inside a window, and uses it up" {
@@ -646,9 +621,8 @@ test "a booking outlasts a restart, and a later breakdown shows as a shortfall" 
 // ## Postings
 
 fn post_crew(client: TestClient, vehicle: Int, crew: List<Int>, from: Str, until: Str) -> Reply {
-  body =
-    json.object().put("firefighter_ids", crew).put("starts_at", at(from)).put("ends_at", at(until))
-  client.post("/vehicles/{vehicle}/postings", body.finish())
+  body = bodies.postings(crew, moment_at(from), moment_at(until))
+  client.post("/vehicles/{vehicle}/postings", body)
 }
 
 // These are the ids in `open_posted_station`.
@@ -917,9 +891,7 @@ fn add_booking(path: Str, from: Str, until: Str, reason: Str) -> Text {
   "/bookings/{created(book(chief(), path, from, until, reason))}"
 }
 
-fn moving_to(from: Str, until: Str) -> Text {
-  json.object().put("starts_at", at(from)).put("ends_at", at(until)).finish()
-}
+fn lasting(from: Str, until: Str) -> Text { bodies.period(moment_at(from), moment_at(until)) }
 
 // Each booking, as in "09:00-13:00 pump test".
 fn all_bookings() -> List<Text> {
@@ -943,7 +915,7 @@ fn expect_no_window(path: Str, change: Str) {
 test "a booking slips, and the reports go by its new period" {
   with_server(() => {
     open_booked_station()
-    reply = chief().patch(pump_test, moving_to("09:30", "13:30"))
+    reply = chief().patch(pump_test, lasting("09:30", "13:30"))
     expect reply.status() == 200
     expect reply.body
       == json.object()
@@ -978,7 +950,7 @@ test "a booking moves to another day, and may last all of 31 days" {
   with_server(() => {
     open_booked_station()
     expect windows_on_shift(crash_2) == ["06:00-09:45", "10:15-11:45", "12:15-18:00"]
-    next_day = moving_to("09:00", "13:00").replace("03-02", "03-03")
+    next_day = lasting("09:00", "13:00").replace("03-02", "03-03")
     expect chief().patch(pump_test, next_day).status() == 200
     expect windows_on_shift(crash_2) == ["06:00-18:00"]
     expect chief().patch(pump_test, `{"ends_at":"2027-04-03T09:00:00Z"}`).status() == 200
@@ -1004,8 +976,8 @@ test "a booking grows up to the next booking or an outage, and no further" {
     expect all_bookings() == ["09:00-15:00 pump test", "15:00-16:00 tires"]
 
     add_outage(crash_1, "07:00", "08:00")
-    expect_no_window(pump_test, moving_to("07:59", "10:00"))
-    expect chief().patch(pump_test, moving_to("08:00", "10:00")).status() == 200
+    expect_no_window(pump_test, lasting("07:59", "10:00"))
+    expect chief().patch(pump_test, lasting("08:00", "10:00")).status() == 200
   })
 }
 
@@ -1021,10 +993,10 @@ test "a booking can't gain time that a flight needs, at either end or by moving 
     _ = add_booking("/vehicles/{crash_2}", "06:00", "08:00", "tires")
     _ = add_booking("/vehicles/{reserve}", "14:00", "16:00", "tires")
     for (from, until) in [("07:14", "14:45"), ("07:15", "14:46"), ("15:00", "15:01")] {
-      expect_no_window(pump_test, moving_to(from, until))
+      expect_no_window(pump_test, lasting(from, until))
     }
 
-    expect chief().patch(pump_test, moving_to("07:15", "14:45")).status() == 200
+    expect chief().patch(pump_test, lasting("07:15", "14:45")).status() == 200
     expect short_flights().is_empty()
   })
 }
@@ -1033,14 +1005,14 @@ test "a booking that has become unsafe may gain quiet time, but none of a short 
   with_server(() => {
     open_booked_station()
     add_outage(crash_2, "08:00", "09:50")
-    expect chief().patch(pump_test, moving_to("08:00", "14:00")).status() == 200
+    expect chief().patch(pump_test, lasting("08:00", "14:00")).status() == 200
     expect chief().patch(pump_test, ending("10:00")).status() == 200
     expect short_flights() == ["AB 10"]
     expect_no_window(pump_test, ending("10:01"))
-    expect_no_window(pump_test, moving_to("09:49", "10:01"))
+    expect_no_window(pump_test, lasting("09:49", "10:01"))
 
     // This gives up all the time in which the flight was short.
-    expect chief().patch(pump_test, moving_to(each("09:50", "10:05"), "11:00")).status() == 200
+    expect chief().patch(pump_test, lasting(each("09:50", "10:05"), "11:00")).status() == 200
     expect short_flights().is_empty()
   })
 }
@@ -1068,7 +1040,7 @@ test "a booking is cut short at either end, though its truck has broken or its s
     _ = created(post_outage(chief(), crash_1, "08:00"))
     expect chief().delete("/shifts/1").status() == 204
     for path in [pump_test, course] {
-      for change in [moving_to("09:30", "13:00"), moving_to("10:00", "12:00"), `{"reason":"cut"}`] {
+      for change in [lasting("09:30", "13:00"), lasting("10:00", "12:00"), `{"reason":"cut"}`] {
         expect chief().patch(path, change).status() == 200
       }
     }
@@ -1144,7 +1116,7 @@ test "of a change and another change or booking at once, each safe alone, only o
       tasks.map_index(2, n => match n {
         0 => chief().patch(pump_test, ending("15:30")).status()
         _ if is_new => book(chief(), "/vehicles/{crash_2}", "14:30", "15:30").status()
-        else => chief().patch(tires, moving_to("14:30", "15:30")).status()
+        else => chief().patch(tires, lasting("14:30", "15:30")).status()
       })
     })
 
@@ -1187,7 +1159,7 @@ test "a booking that's cut short while it's being extended doesn't get that time
 test "a change is saved whole or not at all, whatever fails" {
   with_server(() => {
     open_booked_station()
-    change = with_field(moving_to("09:30", "13:30"), "reason", `"new pump"`)
+    change = with_field(lasting("09:30", "13:30"), "reason", `"new pump"`)
     reply = simulate(() => chief().patch(pump_test, change))
     saved = all_bookings()
     expect saved == ["09:30-13:30 new pump"]
