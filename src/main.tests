@@ -4,24 +4,27 @@ import keys { FakeKeys }
 import random
 import sql
 import tasks
-import time
 import server/access_test { Customer }
 import server/db { Schema }
 import server/request_search
-import server/scenarios { Reply, TestClient, anonymous, as_user, kill, start }
+import server/scenarios { Reply, anonymous, kill, start }
 import server/test_db
 import server/two_worlds
 import ./audit
 import ./logbook
 import ./period { Period }
-import ./samples
 import ./scenes/helpers/bodies
-import ./scenes/helpers/replies { created }
-import ./station { Crew }
+import ./scenes/helpers/replies { amounts, created, expect_refusal, ints_in, periods_in }
+import ./scenes/helpers/requests {
+  add_booking, add_firefighter, add_flight, add_on_day_shift, add_outage, add_vehicle, admin_token,
+  all_bookings, book, chief, crews_of_the_day, flight_body, hire, import_flights, post_crew,
+  post_outage, post_shift, post_vehicle, reported, set_level, short_flights, windows_of,
+  windows_on_shift,
+}
+import ./scenes/helpers/stations { open_station, open_station_with_one_driver }
+import ./scenes/helpers/times { at, ending, lasting, span, starting }
 
 with scenarios
-
-const admin_token: Str = "the admin's token for tests"
 
 // The test database accepts any client, so its password is empty.
 with Keys, KeyChecks =
@@ -29,24 +32,7 @@ with Keys, KeyChecks =
 
 fn with_server(scene: fn()) { test_db.run(main, database.Migrations.steps, scene) }
 
-fn with_token(name: Str, token: Str) -> TestClient {
-  as_user(name).with_header("authorization", "Bearer {token}")
-}
-
-fn chief() -> TestClient { with_token("chief", admin_token) }
-
-// A time such as "10:15" on the day of the tests, as the server writes it.
-fn at(clock: Str) -> Text { "2027-03-02T{clock}:00.000Z" }
-
-fn moment_at(clock: Str) -> Moment { time.parse(at(clock)) else panic("that isn't a time of day") }
-
 // ## Accounts
-
-fn hire(name: Str, role: Role) -> TestClient {
-  body = json.object().put("name", name).put("role", role.name).finish()
-  id = created(chief().post("/accounts", body))
-  with_token(name, chief().post("/accounts/{id}/token", "").text_at("token"))
-}
 
 test "only a chief hands out tokens, and a new token ends the last one" {
   with_server(() => {
@@ -86,11 +72,6 @@ test "nobody but a chief learns anything of an account or its token" {
 
 // ## Levels
 
-// A flight's standby period is from 15 minutes before its time until 15 minutes after.
-fn set_level(category: Int, vehicles: Int, water: Int, foam: Int) {
-  expect chief().put("/levels/{category}", bodies.level(vehicles, water, foam)).status() == 200
-}
-
 test "the chief sets and replaces a level, and the others only read it" {
   with_server(() => {
     officer = hire("olga", :watch_officer)
@@ -113,20 +94,6 @@ test "a level can't be negative, or have a standby period that misses the flight
 }
 
 // ## Vehicles and outages
-
-fn post_vehicle(call_sign: Str, water: Int, foam: Int, seats: List<Text>) -> Reply {
-  chief().post("/vehicles", bodies.vehicle(call_sign, water, foam, seats))
-}
-
-fn add_vehicle(call_sign: Str, water: Int, foam: Int, seats: List<Text>) -> Int {
-  created(post_vehicle(call_sign, water, foam, seats))
-}
-
-fn post_outage(client: TestClient, vehicle: Int, from: Str) -> Reply {
-  client.post("/vehicles/{vehicle}/outages", bodies.outage(moment_at(from)))
-}
-
-fn ending(until: Str) -> Text { json.object().put("ends_at", at(until)).finish() }
 
 test "the chief adds, changes and removes a vehicle" {
   with_server(() => {
@@ -170,14 +137,6 @@ test "a mechanic opens an outage, and ends it later" {
 
 // ## Firefighters and shifts
 
-fn add_firefighter(name: Str, qualifications: List<Text>) -> Int {
-  created(chief().post("/firefighters", bodies.firefighter(name, qualifications)))
-}
-
-fn post_shift(client: TestClient, firefighter: Int, from: Str, until: Str) -> Reply {
-  client.post("/firefighters/{firefighter}/shifts", lasting(from, until))
-}
-
 test "a watch officer records what a firefighter can operate" {
   with_server(() => {
     (officer, mechanic) = (hire("olga", :watch_officer), hire("mo", :mechanic))
@@ -215,18 +174,6 @@ test "a firefighter's shifts may meet, but not overlap" {
 
 // ## Flights
 
-fn flight_body(number: Str, clock: Str, category: Int) -> Text {
-  bodies.flight(number, moment_at(clock), category)
-}
-
-fn add_flight(number: Str, clock: Str, category: Int) -> Int {
-  created(chief().post("/flights", flight_body(number, clock, category)))
-}
-
-fn import_flights(flights: List<Text>) -> Reply {
-  chief().post("/flights/import", `{"flights":[` + flights.join(",") + `]}`)
-}
-
 test "a scheduler enters a flight, delays it and cancels it" {
   with_server(() => {
     scheduler = hire("sam", :scheduler)
@@ -263,27 +210,6 @@ test "an import saves all of its flights or none, and updates those that are the
 
 // ## Assignments
 
-fn span(from: Str, until: Str) -> Text { "from={at(from)}&until={at(until)}" }
-
-// Vehicles 1 to 3 each need one driver, and drivers 1 to 3 are on duty from 06:00 to 18:00.
-// Category 7 takes any two of the vehicles, and category 9 takes all three.
-fn open_station() {
-  set_level(7, 2, 12_000, 800)
-  set_level(9, 3, 18_000, 1200)
-  for n in 1..=3 {
-    _ = add_vehicle("Crash {n}", 6000, 400, ["driver"])
-    _ = created(post_shift(chief(), add_firefighter("Driver {n}", ["driver"]), "06:00", "18:00"))
-  }
-}
-
-// Each of a list's periods, as in "06:00-18:00".
-fn periods_in(reply: Reply, list: Str = "items") -> List<Text> {
-  List.filled_by(reply.int_at("{list}.size"), n => {
-    (from, until) = (reply.text_at("{list}.{n}.starts_at"), reply.text_at("{list}.{n}.ends_at"))
-    "{from[11..16]}-{until[11..16]}"
-  })
-}
-
 test "crews follow the shifts and the outages" {
   with_server(() => {
     open_station()
@@ -315,12 +241,6 @@ test "a report is for up to 31 days, in any year" {
 }
 
 // ## Coverage
-
-// The numbers of the flights that are short at any time of the day.
-fn short_flights() -> List<Text> {
-  reply = chief().get("/shortfalls?{span("00:00", "23:59")}")
-  List.filled_by(reply.int_at("items.size"), n => reply.text_at("items.{n}.flight.number"))
-}
 
 test "an outage leaves the larger aircraft short, and the report says when and by how much" {
   with_server(() => {
@@ -451,10 +371,6 @@ test "a report has the whole standby period in the years 0 to 9999, and is refus
 
 // ## Windows
 
-fn windows_of(path: Str, more: Str = "") -> List<Text> {
-  periods_in(chief().get("{path}/windows?{span("05:00", "19:00")}{more}"))
-}
-
 test "windows avoid the flights that need everyone, and are long enough for the job" {
   with_server(() => {
     open_station()
@@ -486,10 +402,6 @@ test "no window is offered in a standby period that turns short after the search
 }
 
 // ## Bookings
-
-fn book(client: TestClient, path: Str, from: Str, until: Str, reason: Str = "planned") -> Reply {
-  client.post("{path}/bookings", bodies.booking(moment_at(from), moment_at(until), reason))
-}
 
 test "a booking has to lie inside a window, and uses it up" {
   with_server(() => {
@@ -544,7 +456,7 @@ test "a truck and a firefighter who can each be spared aren't both booked at onc
     set_level(5, 1, 6000, 400)
     for make in ["panther", "striker"] {
       _ = add_vehicle(make, 6000, 400, [make])
-      _ = created(post_shift(chief(), add_firefighter("{make} driver", [make]), "06:00", "18:00"))
+      _ = add_on_day_shift("{make} driver", [make])
     }
 
     _ = add_flight("AB 1", "10:00", 5)
@@ -620,11 +532,6 @@ test "a booking outlasts a restart, and a later breakdown shows as a shortfall" 
 
 // ## Postings
 
-fn post_crew(client: TestClient, vehicle: Int, crew: List<Int>, from: Str, until: Str) -> Reply {
-  body = bodies.postings(crew, moment_at(from), moment_at(until))
-  client.post("/vehicles/{vehicle}/postings", body)
-}
-
 // These are the ids in `open_posted_station`.
 const crash_1 = 1
 const crash_2 = 2
@@ -659,17 +566,7 @@ fn open_posted_station() {
   _ = (add_flight("AB 5", "09:00", 5), add_flight("AB 7", "10:00", 7))
 }
 
-// This field of each of a list's items.
-fn ints_in(reply: Reply, field: Str) -> List<Int> {
-  List.filled_by(reply.int_at("items.size"), n => reply.int_at("items.{n}.{field}"))
-}
-
 fn everyone_posted() -> List<Int> { ints_in(chief().get("/postings"), "firefighter_id") }
-
-fn expect_refusal(reply: Reply, code: Str, name: Str) {
-  expect reply.status() == 409 and reply.text_at("code") == code
-  expect reply.text_at("error").starts_with(name)
-}
 
 test "a crew is posted all or none, and their postings may meet but not overlap" {
   with_server(() => {
@@ -692,7 +589,7 @@ test "a crew is posted all or none, and their postings may meet but not overlap"
         .finish()
     expect officer.get("/postings?from={at("18:00")}").json_at("items") == saved.json_at("items")
 
-    sooner = json.object().put("starts_at", at("17:59")).finish()
+    sooner = starting("17:59")
     expect_refusal(officer.patch("/postings/{id}", sooner), "already_posted", "Ada")
     expect officer.patch("/postings/{id}", ending("18:00")).status() == 400
     expect officer.patch("/postings/{id}", `{"vehicle_id":1}`).status() == 400
@@ -754,30 +651,6 @@ test "a database from before postings keeps its records" {
     expect chief().get("/firefighters").text_at("items.0.name") == "Ada"
     expect post_crew(chief(), crash_1, [ada], "06:00", "18:00").status() == 201
   })
-}
-
-// Each spell of the shift, with the initials of each vehicle's crew, as in "06:00-18:00 1:AB 2:CD".
-fn crews_of_the_day() -> List<Text> {
-  reply = chief().get("/assignments?{span("06:00", "18:00")}")
-  var spells = periods_in(reply)
-  for n, edit spell in spells {
-    for crew in json.decode<List<Crew>>(reply.json_at("items.{n}.crews")) {
-      spell.add(" {crew.vehicle_id}:")
-      for id in crew.firefighter_ids { spell.add("ABCDE"[id - 1..id]) }
-    }
-  }
-
-  spells
-}
-
-// This field of each item of a report on the shift, as JSON.
-fn reported(path: Str, field: Str) -> List<Text> {
-  reply = chief().get("{path}?{span("06:00", "18:00")}")
-  List.filled_by(reply.int_at("items.size"), n => reply.json_at("items.{n}.{field}"))
-}
-
-fn amounts(vehicles: Int, water: Int, foam: Int) -> Text {
-  json.encode(samples.level(vehicles, water, foam))
 }
 
 fn one_move(firefighter: Int, from: Int, to: Int) -> Text {
@@ -878,31 +751,10 @@ fn open_booked_station() {
   _ = add_vehicle("Crash 1", 9000, 600, ["driver"])
   _ = add_vehicle("Crash 2", 6000, 400, ["driver"])
   _ = add_vehicle("Reserve", 12_000, 800, ["driver"])
-  for name in ["Ada", "Ben", "Cal"] {
-    _ = created(post_shift(chief(), add_firefighter(name, ["driver"]), "06:00", "18:00"))
-  }
+  for name in ["Ada", "Ben", "Cal"] { _ = add_on_day_shift(name, ["driver"]) }
 
   _ = (add_flight("AB 10", "10:00", 7), add_flight("AB 12", "12:00", 7))
   _ = add_booking("/vehicles/{crash_1}", "09:00", "13:00", "pump test")
-}
-
-// Returns the booking's path.
-fn add_booking(path: Str, from: Str, until: Str, reason: Str) -> Text {
-  "/bookings/{created(book(chief(), path, from, until, reason))}"
-}
-
-fn lasting(from: Str, until: Str) -> Text { bodies.period(moment_at(from), moment_at(until)) }
-
-// Each booking, as in "09:00-13:00 pump test".
-fn all_bookings() -> List<Text> {
-  reply = chief().get("/bookings")
-  var listed = periods_in(reply)
-  for n, edit booking in listed { booking.add(" " + reply.text_at("items.{n}.reason")) }
-  listed
-}
-
-fn windows_on_shift(vehicle: Int) -> List<Text> {
-  periods_in(chief().get("/vehicles/{vehicle}/windows?{span("06:00", "18:00")}"))
 }
 
 fn expect_no_window(path: Str, change: Str) {
@@ -979,11 +831,6 @@ test "a booking grows up to the next booking or an outage, and no further" {
     expect_no_window(pump_test, lasting("07:59", "10:00"))
     expect chief().patch(pump_test, lasting("08:00", "10:00")).status() == 200
   })
-}
-
-fn add_outage(vehicle: Int, from: Str, until: Str) {
-  id = created(post_outage(chief(), vehicle, from))
-  expect chief().patch("/outages/{id}", ending(until)).status() == 200
 }
 
 test "a booking can't gain time that a flight needs, at either end or by moving away" {
@@ -1129,7 +976,7 @@ test "two changes to one booking at once both take effect, unless they'd leave i
   with_server(() => {
     open_booked_station()
     from = each("10:00", "12:00")
-    changes = [json.object().put("starts_at", at(from)).finish(), ending("11:00")]
+    changes = [starting(from), ending("11:00")]
     statuses = simulate(only: [], () => {
       tasks.map(changes, change => chief().patch(pump_test, change).status())
     })
@@ -1186,7 +1033,7 @@ fn open_station_with_big_truck() {
   big = add_vehicle("Big", 11_500, 800, ["driver", "driver"])
   for n in 1..=2 {
     _ = add_vehicle("Small {n}", 500, 30, ["driver"])
-    _ = created(post_shift(chief(), add_firefighter("Driver {n}", ["driver"]), "06:00", "18:00"))
+    _ = add_on_day_shift("Driver {n}", ["driver"])
   }
 
   expect post_crew(chief(), big, [1, 2], "06:00", "18:00").status() == 201
@@ -1242,21 +1089,13 @@ test "shares are rounded down, and a tie goes to the most water" {
   with_server(() => {
     set_level(7, 1, 10_000, 1000)
     _ = (add_vehicle("X", 9500, 900, ["driver"]), add_vehicle("Y", 9090, 909, ["driver"]))
-    _ = created(post_shift(chief(), add_firefighter("Ann", ["driver"]), "06:00", "18:00"))
+    _ = add_on_day_shift("Ann", ["driver"])
     _ = add_flight("AB 1", "10:00", 7)
     expect all_shortfalls() == ["AB 1 09:45-10:15 0/500/100"]
 
     expect chief().patch("/vehicles/2", `{"water_liters":9100,"foam_liters":910}`).status() == 200
     expect all_shortfalls() == ["AB 1 09:45-10:15 0/900/90"]
   })
-}
-
-// There's one driver. Category 1 takes truck F, and category 2 takes truck W.
-fn open_station_with_one_driver() {
-  set_level(1, 1, 5000, 800)
-  set_level(2, 1, 9000, 100)
-  _ = (add_vehicle("F", 6000, 900, ["driver"]), add_vehicle("W", 10_000, 200, ["driver"]))
-  _ = created(post_shift(chief(), add_firefighter("Ann", ["driver"]), "06:00", "18:00"))
 }
 
 test "a truck that's given back doesn't take the driver from three flights for one" {
