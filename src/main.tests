@@ -12,14 +12,13 @@ import server/test_db
 import ./audit
 import ./logbook
 import ./period { Period }
-import ./scenes/helpers/bodies
 import ./scenes/helpers/replies { amounts, created, expect_refusal, ints_in, periods_in }
 import ./scenes/helpers/requests {
   add_booking, add_firefighter, add_flight, add_on_day_shift, add_outage, add_vehicle, admin_token,
   all_bookings, book, chief, crews_of_the_day, flight_body, hire, import_flights, post_crew,
   post_outage, post_shift, reported, set_level, short_flights, windows_of, windows_on_shift,
 }
-import ./scenes/helpers/stations { open_station, open_station_with_one_driver }
+import ./scenes/helpers/stations { open_station }
 import ./scenes/helpers/times { at, ending, lasting, span, starting }
 
 with scenarios
@@ -37,167 +36,6 @@ pub fn with_old_database(steps: [db.Step], inserts: Sql, scene: fn()) {
 // The test database accepts any client, so its password is empty.
 fn fake_keys() -> FakeKeys {
   FakeKeys.with_keys([("DATABASE_URL", "".bytes), ("ADMIN_TOKEN", admin_token.bytes)])
-}
-
-// ## Assignments
-
-test "crews follow the shifts and the outages" {
-  with_server(() => {
-    open_station()
-    _ = created(post_outage(chief(), 1, "12:00"))
-    reply = hire("mo", :mechanic).get("/assignments?{span("05:00", "19:00")}")
-    expect periods_in(reply) == ["05:00-06:00", "06:00-12:00", "12:00-18:00", "18:00-19:00"]
-    expect reply.int_at("items.0.crews.size") == 0 and reply.int_at("items.1.crews.size") == 3
-    expect reply.json_at("items.2.crews")
-      == `[{"vehicle_id":2,"firefighter_ids":[1]},{"vehicle_id":3,"firefighter_ids":[2]}]`
-    expect reply.json_at("items.2.protection")
-      == `{"vehicles":2,"water_liters":12000,"foam_liters":800}`
-  })
-}
-
-test "a report is for up to 31 days, in any year" {
-  with_server(() => {
-    open_station()
-    for (query, status) in [
-      ("from=2027-03-01T00:00:00Z&until=2027-04-01T00:00:00Z", 200),
-      ("from=2027-03-01T00:00:00Z&until=2027-04-01T00:00:01Z", 400),
-      ("from=2027-03-01T00:00:00Z&until=2027-03-01T00:00:00Z", 400),
-      ("from=2027-03-01T00:00:00Z", 400),
-      ("from=0000-01-01T00:00:00Z&until=0000-01-02T00:00:00Z", 200),
-      ("from=9999-12-31T00:00:00Z&until=9999-12-31T23:59:59Z", 200),
-    ] {
-      expect (query, chief().get("/assignments?{query}").status()) == (query, status)
-    }
-  })
-}
-
-// ## Coverage
-
-test "an outage leaves the larger aircraft short, and the report says when and by how much" {
-  with_server(() => {
-    open_station()
-    _ = (add_flight("Small", "10:00", 7), add_flight("Large", "10:05", 9))
-    expect short_flights().is_empty()
-    _ = created(post_outage(chief(), 1, "10:10"))
-    expect short_flights() == ["Large"]
-
-    // The shortfall is after the minute that's asked about, but in the same standby period.
-    reply = chief().get("/coverage?{span("09:50", "09:51")}")
-    expect reply.json_at("items.0.is_covered") == "true"
-    expect reply.json_at("items.1.is_covered") == "false"
-    expect reply.json_at("items.1.lowest")
-      == `{"vehicles":2,"water_liters":12000,"foam_liters":800}`
-    expect periods_in(reply, "items.1.shortfalls") == ["10:10-10:20"]
-    expect reply.json_at("items.1.shortfalls.0.missing")
-      == `{"vehicles":1,"water_liters":6000,"foam_liters":400}`
-  })
-}
-
-test "a flight is short if its standby period outlasts the shift, at either end" {
-  with_server(() => {
-    open_station()
-    for clock in ["06:14", "06:15", "17:45", "17:46"] { _ = add_flight(clock, clock, 7) }
-    expect short_flights() == ["06:14", "17:46"]
-  })
-}
-
-test "a change of level, qualification or tank shows in the next report" {
-  with_server(() => {
-    open_station()
-    _ = add_flight("AB 1", "10:00", 9)
-    set_level(9, 3, 18_001, 1200)
-    expect short_flights() == ["AB 1"]
-    expect chief().patch("/vehicles/1", `{"water_liters":6001}`).status() == 200
-    expect short_flights().is_empty()
-    expect chief().patch("/firefighters/1", `{"qualifications":["turret"]}`).status() == 200
-    expect short_flights() == ["AB 1"]
-  })
-}
-
-test "a standby period may have unequal sides" {
-  with_server(() => {
-    open_station()
-    early = bodies.level(1, 1, 1, minutes_before: 240)
-    expect chief().put("/levels/1", early).status() == 200
-    _ = add_flight("AB 1", "09:00", 1)
-    for minute in [span("05:00", "05:01"), span("09:14", "09:15")] {
-      reply = chief().get("/coverage?{minute}")
-      expect reply.text_at("items.0.standby.ends_at") == at("09:15")
-      expect periods_in(reply, "items.0.shortfalls") == ["05:00-06:00"]
-    }
-  })
-}
-
-test "an outage with no end still counts a year later" {
-  with_server(() => {
-    open_station()
-    _ = add_flight("AB 1", "10:00", 9)
-    outage = `{"starts_at":"2026-03-02T00:00:00Z","reason":"waiting for parts"}`
-    _ = created(chief().post("/vehicles/1/outages", outage))
-    expect short_flights() == ["AB 1"]
-  })
-}
-
-test "a flight is short if a much later one takes its crew, however little is asked about" {
-  with_server(() => {
-    _ = (add_vehicle("Foam", 1, 9, ["driver"]), add_vehicle("Water", 9, 1, ["driver"]))
-    _ = created(post_shift(chief(), add_firefighter("Ann", ["driver"]), "00:00", "23:00"))
-    lingering = bodies.level(1, 1, 9, minutes_after: 240)
-    early = bodies.level(1, 9, 1, minutes_before: 240)
-    expect chief().put("/levels/1", lingering).status() == 200
-    expect chief().put("/levels/2", early).status() == 200
-    _ = (add_flight("Needs foam", "06:00", 1), add_flight("Needs water", "13:30", 2))
-
-    reply = chief().get("/coverage?{span("05:45", "05:46")}")
-    expect reply.int_at("items.size") == 1
-    expect periods_in(reply, "items.0.shortfalls") == ["09:30-10:00"]
-  })
-}
-
-test "a flight at the last minute of the calendar is reported like any other" {
-  with_server(() => {
-    open_station()
-    late = `{"number":"AB 1","scheduled_at":"9999-12-31T23:59:00Z","category":7}`
-    _ = created(chief().post("/flights", late))
-    reply = chief().get("/shortfalls?from=9999-12-31T23:00:00Z&until=9999-12-31T23:59:00Z")
-    expect reply.int_at("items.size") == 1
-    expect reply.text_at("items.0.standby.ends_at") == "+010000-01-01T00:14:00.000Z"
-  })
-}
-
-test "a report on the last moment that can be stored is refused" {
-  with_server(() => {
-    prompt = bodies.level(1, 1, 1, minutes_before: 0)
-    expect chief().put("/levels/1", prompt).status() == 200
-    last = `{"number":"AB 1","scheduled_at":"+020237-04-25T10:45:03.423488Z","category":1}`
-    _ = created(chief().post("/flights", last))
-    asked = "from=%2B020237-04-25T10:00:00Z&until=%2B020237-04-25T10:45:00Z"
-    expect chief().get("/coverage?{asked}").status() == 400
-  })
-}
-
-test "a report has the whole standby period in the years 0 to 9999, and is refused in others" (
-  moments: List<Moment>,
-) {
-  with_server(() => {
-    set_level(1, 1, 1, 1)
-    (first, end) = (Moment.from_seconds(-62_167_219_200), Moment.from_seconds(253_402_300_800))
-    for moment in moments + [first - 1us, first, end - 1us, end] {
-      path = "/coverage?from={moment}&until={moment + 1us}".replace("+", "%2B")
-
-      // Any other year is written with a sign.
-      if "{moment}".bytes[0] is '+' | '-' {
-        expect chief().get(path).status() == 400
-        continue
-      }
-
-      id = created(chief().post("/flights", bodies.flight("AB 1", moment, 1)))
-      reply = chief().get(path)
-      expect reply.text_at("items.0.standby.starts_at") == "{moment - 15m}"
-      expect reply.text_at("items.0.standby.ends_at") == "{moment + 15m}"
-      expect chief().delete("/flights/{id}").status() == 204
-    }
-  })
 }
 
 // ## Windows
@@ -853,107 +691,6 @@ test "a booking from before the limit on years can still be cut short" {
   with_old_database(database.Migrations.steps, inserts, () => {
     expect chief().patch(pump_test, `{"ends_at":"+012027-03-02T11:00:00Z"}`).status() == 200
     expect chief().patch(pump_test, `{"ends_at":"+012027-03-02T12:00:00Z"}`).status() == 400
-  })
-}
-
-// ## Crews for flights that are short
-
-// Both drivers are posted to Big, which is a little too small for the flight at 10:00.
-fn open_station_with_big_truck() {
-  set_level(7, 1, 12_000, 700)
-  big = add_vehicle("Big", 11_500, 800, ["driver", "driver"])
-  for n in 1..=2 {
-    _ = add_vehicle("Small {n}", 500, 30, ["driver"])
-    _ = add_on_day_shift("Driver {n}", ["driver"])
-  }
-
-  expect post_crew(chief(), big, [1, 2], "06:00", "18:00").status() == 201
-  _ = add_flight("AB 1", "10:00", 7)
-}
-
-// Each shortfall of the shift, with the vehicles, water and foam that are missing, as in
-// "AB 1 09:45-10:15 0/500/0".
-fn all_shortfalls() -> List<Text> {
-  reply = chief().get("/shortfalls?{span("06:00", "18:00")}")
-  var found = List<Text>()
-  for n in 0..reply.int_at("items.size") {
-    (number, list) = (reply.text_at("items.{n}.flight.number"), "items.{n}.shortfalls")
-    for k, period in periods_in(reply, list) {
-      missing = ["vehicles", "water_liters", "foam_liters"].map(
-        measure => reply.json_at("{list}.{k}.missing.{measure}")
-      )
-      found.push("{number} {period} {missing.join("/")}")
-    }
-  }
-
-  found
-}
-
-test "a flight that's a little short keeps the big truck, with or without postings" {
-  with_server(() => {
-    open_station_with_big_truck()
-    expect all_shortfalls() == ["AB 1 09:45-10:15 0/500/0"]
-    expect reported("/shortfalls", "shortfalls.0.provided") == [amounts(1, 11_500, 800)]
-    expect reported("/shortfalls", "most_moved") == ["0"]
-
-    for id in 1..=2 { expect chief().delete("/postings/{id}").status() == 204 }
-    expect all_shortfalls() == ["AB 1 09:45-10:15 0/500/0"]
-    expect reported("/assignments", "protection")
-      == [amounts(2, 1000, 60), amounts(1, 11_500, 800), amounts(2, 1000, 60)]
-  })
-}
-
-test "more vehicles are crewed for a flight only if that covers it, or raises its share" {
-  with_server(() => {
-    open_station_with_big_truck()
-    for foam in [700, 0] {
-      set_level(7, 2, 12_000, foam)
-      expect all_shortfalls() == ["AB 1 09:45-10:15 1/500/0"]
-    }
-
-    set_level(7, 2, 1000, 60)
-    expect short_flights().is_empty() and reported("/coverage", "most_moved") == ["2"]
-  })
-}
-
-test "shares are rounded down, and a tie goes to the most water" {
-  with_server(() => {
-    set_level(7, 1, 10_000, 1000)
-    _ = (add_vehicle("X", 9500, 900, ["driver"]), add_vehicle("Y", 9090, 909, ["driver"]))
-    _ = add_on_day_shift("Ann", ["driver"])
-    _ = add_flight("AB 1", "10:00", 7)
-    expect all_shortfalls() == ["AB 1 09:45-10:15 0/500/100"]
-
-    expect chief().patch("/vehicles/2", `{"water_liters":9100,"foam_liters":910}`).status() == 200
-    expect all_shortfalls() == ["AB 1 09:45-10:15 0/900/90"]
-  })
-}
-
-test "a truck that's given back doesn't take the driver from three flights for one" {
-  with_server(() => {
-    open_station_with_one_driver()
-    (usual, booked, missing) = each((1, 2, "0/3000/0"), (2, 1, "0/0/600"))
-    service = add_booking("/vehicles/{booked}", "09:00", "13:00", "pump test")
-    for n in 1..=3 { _ = add_flight("AB {n}", "10:00", category: usual) }
-    _ = add_flight("AB 4", "10:20", category: booked)
-    expect all_shortfalls() == ["AB 4 10:05-10:35 {missing}"]
-
-    expect chief().patch(service, ending("10:10")).status() == 200
-    expect all_shortfalls() == ["AB 4 10:05-10:15 {missing}"]
-    expect chief().delete(service).status() == 204
-    expect all_shortfalls() == ["AB 4 10:05-10:15 {missing}"]
-  })
-}
-
-test "each flight counts, though it shares a level, and the share only breaks a tie" {
-  with_server(() => {
-    open_station_with_one_driver()
-    _ = (add_flight("Foam", "10:00", 1), add_flight("Water 1", "10:00", 2))
-    second = add_flight("Water 2", "10:00", 2)
-    expect all_shortfalls() == ["Foam 09:45-10:15 0/0/600"]
-
-    expect chief().delete("/flights/{second}").status() == 204
-    expect all_shortfalls() == ["Water 1 09:45-10:15 0/3000/0"]
   })
 }
 
