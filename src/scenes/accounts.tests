@@ -3,7 +3,7 @@ import server/scenarios { anonymous }
 import server/two_worlds
 import ../main { with_server }
 import ./helpers/replies { created }
-import ./helpers/requests { add_firefighter, add_vehicle, chief, hire, post_crew }
+import ./helpers/requests { add_firefighter, add_vehicle, chief, hire, post_crew, with_token }
 
 with scenarios
 
@@ -24,6 +24,20 @@ test "a removed account can't sign in" {
     expect chief().delete("/accounts/1").status() == 204
     expect ann.get("/accounts").status() == 401
     expect chief().delete("/accounts/1").status() == 404
+  })
+}
+
+test "a token outlasts the chief who made it, and /healthz needs none" {
+  with_server(() => {
+    ann = hire("ann", :chief)
+    id = created(ann.post("/accounts", `{"name":"mo","role":"mechanic"}`))
+    mechanic = with_token("mo", ann.post("/accounts/{id}/token", "").text_at("token"))
+    expect chief().delete("/accounts/1").status() == 204
+
+    expect ann.get("/vehicles").status() == 401
+    expect mechanic.get("/vehicles").status() == 200
+    expect anonymous().get("/vehicles").status() == 401
+    expect anonymous().get("/healthz").status() == 200
   })
 }
 

@@ -12,6 +12,7 @@ import ./helpers/requests {
   add_booking, add_flight, add_on_day_shift, add_outage, add_vehicle, all_bookings, book, chief,
   hire, post_outage, reported, set_level, short_flights, windows_on_shift,
 }
+import ./helpers/stations { open_station_with_one_driver }
 import ./helpers/times { at, ending, lasting, span, starting }
 
 with scenarios
@@ -133,6 +134,27 @@ test "a booking is changed by whoever may cancel it" {
         expect client.patch(pump_test, change).status() == on_truck
         expect client.patch(course, change).status() == on_course
       }
+    }
+  })
+}
+
+test "a change is refused for its id, then its caller, then its fields, and then its window" {
+  with_server(() => {
+    open_station_with_one_driver()
+    _ = add_flight("AB 1", "10:00", 1)
+    service = add_booking("/vehicles/1", "07:00", "08:00", "tires")
+    (officer, mechanic) = (hire("olga", :watch_officer), hire("mo", :mechanic))
+    with_no_reason = with_field(ending("11:00"), "reason", `""`)
+    for (client, path, change, status) in [
+      (officer, "/bookings/99", with_no_reason, 404),
+      (officer, service, with_no_reason, 403),
+      (mechanic, service, with_no_reason, 400),
+      (mechanic, service, ending("11:00"), 409),
+    ] {
+      reply = client.patch(path, change)
+      expect reply.status() == status
+      if status == 409 { expect reply.text_at("code") == "no_window" }
+      expect all_bookings() == ["07:00-08:00 tires"]
     }
   })
 }

@@ -2,12 +2,12 @@
 import tasks
 import server/scenarios { kill, start }
 import ../main { with_server }
-import ./helpers/replies { created, periods_in }
+import ./helpers/replies { created, ints_in, periods_in }
 import ./helpers/requests {
   add_flight, add_on_day_shift, add_vehicle, book, chief, hire, post_outage, set_level,
-  short_flights, windows_of,
+  short_flights, windows_of, windows_on_shift,
 }
-import ./helpers/stations { open_station }
+import ./helpers/stations { open_station, open_station_with_one_driver }
 import ./helpers/times { at, span }
 
 with scenarios
@@ -41,6 +41,16 @@ test "no window is offered in a standby period that turns short after the search
     expect periods_in(chief().get(before_it)) == ["09:00-09:46"]
     for vehicle in [2, 3] { _ = created(post_outage(chief(), vehicle, "10:14")) }
     expect periods_in(chief().get(before_it)) == ["09:00-09:45"]
+  })
+}
+
+test "an unknown query parameter is ignored" {
+  with_server(() => {
+    open_station_with_one_driver()
+    flight = add_flight("AB 1", "10:00", 1)
+    expect windows_on_shift(1, "&minutes=300") == ["10:15-18:00"]
+    expect windows_on_shift(1, "&minute=300") == ["06:00-09:45", "10:15-18:00"]
+    expect ints_in(chief().get("/flights?until={at("09:00")}"), "id") == [flight]
   })
 }
 

@@ -11,6 +11,7 @@ import ./helpers/requests {
   add_firefighter, add_flight, add_on_day_shift, add_vehicle, book, chief, crews_of_the_day, hire,
   post_crew, post_outage, reported, set_level, short_flights, windows_of,
 }
+import ./helpers/stations { open_station_with_one_driver }
 import ./helpers/times { at, ending, span, starting }
 
 with scenarios
@@ -103,6 +104,20 @@ test "a posting needs a watch officer, a period, and people who are known and qu
     expect post_crew(chief(), reserve, [eve], "18:00", "18:00").status() == 400
     expect post_crew(mechanic, reserve, [eve], "18:00", "19:00").status() == 403
     expect ints_in(mechanic.get("/postings"), "firefighter_id") == [ada, ben, cal, dee]
+  })
+}
+
+test "a posting's new times aren't checked for qualifications" {
+  with_server(() => {
+    open_station_with_one_driver()
+    id = post_crew(chief(), 1, [1], "06:00", "12:00").int_at("items.0.id")
+    expect chief().patch("/firefighters/1", `{"qualifications":["hose"]}`).status() == 200
+    expect chief().patch("/postings/{id}", ending("13:00")).status() == 200
+
+    refused = post_crew(chief(), 1, [1], "13:00", "14:00")
+    expect refused.status() == 409 and refused.text_at("code") == "not_qualified"
+    expect refused.text_at("error")
+      == "Ann (firefighter 1) isn't qualified for any of that vehicle's seats."
   })
 }
 

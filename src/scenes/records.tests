@@ -3,11 +3,12 @@ import tasks
 import server/scenarios { Reply }
 import ../main { with_server }
 import ./helpers/bodies
-import ./helpers/replies { created }
+import ./helpers/replies { created, texts_in }
 import ./helpers/requests {
   add_firefighter, add_flight, add_vehicle, chief, flight_body, hire, import_flights, post_outage,
-  post_shift, post_vehicle, set_level,
+  post_shift, post_vehicle, set_level, windows_on_shift,
 }
+import ./helpers/stations { open_station_with_one_driver }
 import ./helpers/times { at, ending }
 
 with scenarios
@@ -147,5 +148,32 @@ test "an import saves all of its flights or none, and updates those that are the
     expect import_flights([larger, other]).int_at("saved") == 2
     flights = chief().get("/flights")
     expect flights.int_at("items.size") == 2 and flights.int_at("items.0.category") == 7
+  })
+}
+
+test "an import never moves a flight" {
+  with_server(() => {
+    open_station_with_one_driver()
+    _ = add_flight("AB 1", "10:00", 1)
+    expect import_flights([flight_body("AB 1", "11:00", 1)]).int_at("saved") == 1
+
+    flights = chief().get("/flights")
+    expect texts_in(flights, "number") == ["AB 1", "AB 1"]
+    expect texts_in(flights, "scheduled_at") == [at("10:00"), at("11:00")]
+    expect windows_on_shift(1) == ["06:00-09:45", "10:15-10:45", "11:15-18:00"]
+  })
+}
+
+test "flights at the same time are paged in the order that they were added" {
+  with_server(() => {
+    open_station_with_one_driver()
+    _ = (add_flight("C", "11:00", 1), add_flight("B", "10:00", 1), add_flight("A", "10:00", 1))
+    var page = chief().get("/flights?limit=1")
+    for number in ["B", "A"] {
+      expect texts_in(page, "number") == [number]
+      page = chief().get("/flights?limit=1&after={page.text_at("next")}")
+    }
+
+    expect texts_in(page, "number") == ["C"] and not page.body.contains(`"next"`)
   })
 }

@@ -4,10 +4,10 @@ import ../main { with_server }
 import ./helpers/bodies
 import ./helpers/replies { created, periods_in }
 import ./helpers/requests {
-  add_firefighter, add_flight, add_vehicle, chief, hire, post_outage, post_shift, set_level,
-  short_flights,
+  add_firefighter, add_flight, add_vehicle, chief, crews_of_the_day, hire, post_outage, post_shift,
+  reported, set_level, short_flights,
 }
-import ./helpers/stations { open_station }
+import ./helpers/stations { open_station, open_station_with_one_driver }
 import ./helpers/times { at, span }
 
 with scenarios
@@ -25,6 +25,15 @@ test "crews follow the shifts and the outages" {
       == `[{"vehicle_id":2,"firefighter_ids":[1]},{"vehicle_id":3,"firefighter_ids":[2]}]`
     expect reply.json_at("items.2.protection")
       == `{"vehicles":2,"water_liters":12000,"foam_liters":800}`
+  })
+}
+
+test "changing trucks takes no time" {
+  with_server(() => {
+    open_station_with_one_driver()
+    _ = (add_flight("Foam", "10:00", 1), add_flight("Water", "10:30", 2))
+    expect reported("/coverage", "is_covered") == ["true", "true"]
+    expect crews_of_the_day() == ["06:00-09:45 2:A", "09:45-10:15 1:A", "10:15-18:00 2:A"]
   })
 }
 

@@ -19,6 +19,10 @@ pub fn ints_in(reply: Reply, field: Str) -> List<Int> {
   List.filled_by(reply.int_at("items.size"), n => reply.int_at("items.{n}.{field}"))
 }
 
+pub fn texts_in(reply: Reply, field: Str) -> List<Text> {
+  List.filled_by(reply.int_at("items.size"), n => reply.text_at("items.{n}.{field}"))
+}
+
 // Each of a list's periods, as in "06:00-18:00".
 pub fn periods_in(reply: Reply, list: Str = "items") -> List<Text> {
   List.filled_by(reply.int_at("{list}.size"), n => {

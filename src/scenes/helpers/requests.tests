@@ -5,7 +5,7 @@ import server/scenarios { Reply, TestClient, as_user }
 import ../../access { Role }
 import ../../station { Crew }
 import ./bodies
-import ./replies { created, periods_in }
+import ./replies { created, periods_in, texts_in }
 import ./times { ending, lasting, moment_at, span }
 
 // ## Callers
@@ -111,16 +111,17 @@ pub fn reported(path: Str, field: Str) -> List<Text> {
 
 // The numbers of the flights that are short at any time of the day.
 pub fn short_flights() -> List<Text> {
-  reply = chief().get("/shortfalls?{span("00:00", "23:59")}")
-  List.filled_by(reply.int_at("items.size"), n => reply.text_at("items.{n}.flight.number"))
+  texts_in(chief().get("/shortfalls?{span("00:00", "23:59")}"), "flight.number")
 }
 
+// The windows from an hour before the day shift until an hour after. `more` is added to the query.
 pub fn windows_of(path: Str, more: Str = "") -> List<Text> {
   periods_in(chief().get("{path}/windows?{span("05:00", "19:00")}{more}"))
 }
 
-pub fn windows_on_shift(vehicle: Int) -> List<Text> {
-  periods_in(chief().get("/vehicles/{vehicle}/windows?{span("06:00", "18:00")}"))
+// A vehicle's windows in the day shift itself.
+pub fn windows_on_shift(vehicle: Int, more: Str = "") -> List<Text> {
+  periods_in(chief().get("/vehicles/{vehicle}/windows?{span("06:00", "18:00")}{more}"))
 }
 
 // Each booking, as in "09:00-13:00 pump test".
