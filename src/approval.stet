@@ -1,11 +1,19 @@
-// Checks that a booking is inside a window. That can take many seconds, so it's done with no
-// transaction open: a first one reads the records and is rolled back, and a second saves.
+// A booking, or a change that gains time, has to be inside a window. Checking that can take many
+// seconds, which is too long to keep a transaction open, so its handler runs at least twice:
+//
+// 1. The handler has no approval yet. It calls `prepare_check` to read the records, and fails with
+//    the `PendingCheck`, so that its transaction is rolled back.
+// 2. `approve` makes the check, with no transaction open.
+// 3. The handler runs in a new transaction, and saves if the booking `is_approved`. If it has lost
+//    a race, it prepares another check as in step 1.
 import error
+import json
 import sql { Row }
 import tasks
 import server/db { Tx }
 import server/http
 import server/row_ids { Id }
+import server/slots
 import ./access { Bookings }
 import ./airport { Airport }
 import ./choice { is_safe_to_book, is_safe_to_change }
@@ -25,72 +33,51 @@ pub spec fn Wanted.is_safe_by(self, known: Airport) -> Bool {
   is_safe_to_change(known.station, known.flights(), @spared, held.period, @period)
 }
 
-// What's wanted, with the records that one transaction read for it. `bookings` has those during
-// `reach`, which is all the time that the check looks at.
-pub type Unchecked {
-  pub readonly wanted: Wanted,
-  pub readonly known: Airport,
-  pub readonly reach: Period,
-  pub readonly bookings: List<Held>,
-}
+// What one transaction read for a check. `bookings` has those during `reach`, which is all the time
+// that the check looks at.
+pub data Records { airport: Airport, reach: Period, bookings: List<Held> }
 
-pub type Approval { pub readonly checked: Unchecked }
-  claim @checked.wanted.is_safe_by(@checked.known)
+pub type PendingCheck { pub readonly wanted: Wanted, pub readonly records: Records }
 
-// Fails with an `Unchecked`, for `approve`, unless `given` is for this booking and still holds.
-//
-// Only time that has been booked since can undo an approval. Any other write would have been saved
-// just the same after this booking, so the booking counts as having come first.
-pub fn require_current(edit tx: Tx, wanted: Wanted, given: Approval?) {
-  claim if succeeds {
-    given is some(approval)
-      and approval.checked.wanted == wanted
-      and last bookings_during(_, asked) returned bookings
-      and asked == approval.checked.reach
-      and gain_no_time(bookings, approval.checked.bookings)
-  }
+pub type Approval { pub readonly wanted: Wanted, pub readonly records: Records }
+  claim @wanted.is_safe_by(@records.airport)
 
-  claim if fails Unchecked(unchecked) {
-    last read_records(_, asked) returned records and (asked, records) == (wanted, unchecked)
-  }
+// Takes a request through the steps above. Each call of `run_handler` is a new transaction.
+pub fn run_until_approved(
+  request: http.Request,
+  run_handler: fn(Approval?) -> http.Response fails error.Error | json.Error | PendingCheck,
+) -> http.Response {
+  run_handler(none) catch PendingCheck(first) {
+    var given = approve(request, first)
 
-  if given is some(Approval { checked })
-      and checked.wanted == wanted
-      and were_all_held(bookings_during(edit tx, checked.reach), checked.bookings) {
-    return
-  }
-
-  fail read_records(edit tx, wanted)
-}
-
-pub spec fn gain_no_time(bookings: [Held], earlier: [Held]) -> Bool {
-  every booking in bookings {
-    any was in earlier {
-      was.id == booking.id and lies_within(booking.period, was.period)
-    }
+    // One that lost a race keeps its turn while it's checked again, or it could lose every time.
+    slots.run_when_free("saving a booking", () => 1, forever, () => {
+      loop {
+        return run_handler(given) catch PendingCheck(again) {
+          given = approve(request, again)
+          continue
+        }
+      }
+    }) else fail error.unavailable("it ran out of time behind other bookings")
   }
 }
 
-fn were_all_held(bookings: [Held], earlier: [Held]) -> Bool {
-  claim if result { gain_no_time(bookings, earlier) }
+// ## Step 1: reading the records
 
-  periods = Map.of(earlier, was => (was.id, was.period))
-  bookings.all(booking => periods.get(booking.id) is some(held) and held.contains(booking.period))
-}
-
-fn read_records(edit tx: Tx, wanted: Wanted) -> Unchecked {
+pub fn prepare_check(edit tx: Tx, wanted: Wanted) -> PendingCheck {
   claim if succeeds {
     result.wanted == wanted
       and last airport.load(_, asked, left_out) returned loaded
-      and (asked, left_out, loaded) == (wanted.period, wanted.replaces?.id, result.known)
-      and result.reach == coverage.reach_of(loaded.flights(), asked)
+      and (asked, left_out, loaded) == (wanted.period, wanted.replaces?.id, result.records.airport)
+      and result.records.reach == coverage.reach_of(loaded.flights(), asked)
       and last bookings_during(_, during) returned found
-      and (during, found) == (result.reach, result.bookings)
+      and (during, found) == (result.records.reach, result.records.bookings)
   }
 
   known = airport.load(edit tx, wanted.period, leaving_out: wanted.replaces?.id)
   reach = coverage.reach_of(known.flights(), wanted.period)
-  Unchecked { wanted, known, reach, bookings: bookings_during(edit tx, reach) }
+  records = Records { airport: known, reach, bookings: bookings_during(edit tx, reach) }
+  PendingCheck { wanted, records }
 }
 
 fn bookings_during(edit tx: Tx, period: Period) -> List<Held> {
@@ -100,17 +87,19 @@ fn bookings_during(edit tx: Tx, period: Period) -> List<Held> {
     """)
 }
 
+// ## Step 2: checking
+
 // Fails with 409 if it isn't inside a window, or with 503 if the check takes over 20 seconds.
-pub fn approve(request: http.Request, take unchecked: Unchecked) -> Approval {
-  is_safe = tasks.limit_waits(20s, () => {
-    request.compute(() => is_in_window(unchecked.wanted, unchecked.known))
-  })
+fn approve(request: http.Request, take pending: PendingCheck) -> Approval {
+  PendingCheck { wanted, records } = take pending
+  is_safe =
+    tasks.limit_waits(20s, () => { request.compute(() => is_in_window(wanted, records.airport)) })
 
   if not is_safe {
     fail error.conflict("That period isn't inside a window.", code: "no_window")
   }
 
-  Approval { checked: unchecked }
+  Approval { wanted, records }
 }
 
 fn is_in_window(wanted: Wanted, known: Airport) -> Bool {
@@ -122,4 +111,39 @@ fn is_in_window(wanted: Wanted, known: Airport) -> Bool {
   } else {
     windows.find(known.station, known.flights(), spared, period) == [period]
   }
+}
+
+// ## Step 3: seeing that the approval still holds
+
+// Whether `given` is for just this booking, and no time that bears on it has been booked since.
+//
+// Nothing else can undo an approval. Any other write would have been saved just the same after this
+// booking, so the booking counts as having come first.
+pub fn is_approved(edit tx: Tx, wanted: Wanted, given: Approval?) -> Bool {
+  claim if succeeds and result {
+    given is some(approved)
+      and approved.wanted == wanted
+      and last bookings_during(_, asked) returned bookings
+      and asked == approved.records.reach
+      and gain_no_time(bookings, approved.records.bookings)
+  }
+
+  approval = given else return false
+  if approval.wanted != wanted { return false }
+  have_gained_no_time(bookings_during(edit tx, approval.records.reach), approval.records.bookings)
+}
+
+pub spec fn gain_no_time(bookings: [Held], earlier: [Held]) -> Bool {
+  every booking in bookings {
+    any was in earlier {
+      was.id == booking.id and lies_within(booking.period, was.period)
+    }
+  }
+}
+
+fn have_gained_no_time(bookings: [Held], earlier: [Held]) -> Bool {
+  claim if result { gain_no_time(bookings, earlier) }
+
+  periods = Map.of(earlier, was => (was.id, was.period))
+  bookings.all(booking => periods.get(booking.id) is some(held) and held.contains(booking.period))
 }

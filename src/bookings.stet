@@ -1,5 +1,5 @@
 // Windows that have been taken. A booked vehicle or firefighter doesn't count, so later windows are
-// worked out without them.
+// worked out without them. approval.stet explains the steps by which a booking is saved.
 import error
 import format { Flat }
 import json { Json }
@@ -10,7 +10,7 @@ import server/row
 import server/row_ids { Id }
 import server/verbs { Verbs }
 import ./access { Bookings, Mechanic, WatchOfficer }
-import ./approval { Approval, Held, Wanted }
+import ./approval { Approval, Held, PendingCheck, Wanted }
 import ./approved_route
 import ./choice { is_safe_to_change }
 import ./inputs { Paging, Reason, Since }
@@ -86,10 +86,19 @@ fn book(
 ) -> Booking {
   claim never uses db.snapshot
   claim never uses db.transaction
+  claim if fails PendingCheck(pending) {
+    last approval.prepare_check(_, asked) returned prepared
+      and (asked, prepared) == (Wanted { spared, period: new.period.value }, pending)
+  }
 
   period = inputs.plannable(new.period.value)
   if not exists(edit tx, spared) { fail error.not_found() }
-  approval.require_current(edit tx, Wanted { spared, period }, given)
+
+  wanted = Wanted { spared, period }
+  if not approval.is_approved(edit tx, wanted, given) {
+    fail approval.prepare_check(edit tx, wanted)
+  }
+
   save(edit tx, bookings, spared, period, new.reason)
 }
 
@@ -132,47 +141,67 @@ fn change_booking(
   claim before Tx.save<Bookings, Everyone, Booking>(_, _, was, saved) {
     not Tx.save called
       and saved == Booking { ..was, period: saved.period, reason: saved.reason }
-      and require_window(_, _, was, saved.period.value) returned _
+      and outstanding_check(_, _, was, saved.period.value) returned none
   }
 
   before = error.found(tx.find<Booking>(access.bookings(), id))
   bookings = access.bookings_to_change(caller, is_of_vehicle: before.vehicle_id is not none)
 
   // allow(slow-guard): a stored reason has at most 500 characters.
-  wanted = patch.applied_to(NewBooking { period: before.period, reason: before.reason })
-  require_window(edit tx, given, before, wanted.period.value)
+  patched = patch.applied_to(NewBooking { period: before.period, reason: before.reason })
+  if outstanding_check(edit tx, given, before, patched.period.value) is some(pending) {
+    fail pending
+  }
 
-  after = Booking { ..before, period: wanted.period, reason: wanted.reason }
+  after = Booking { ..before, period: patched.period, reason: patched.reason }
   tx.save(bookings, before, after)
   after
 }
 
-fn require_window(edit tx: Tx, given: Approval?, booking: Booking, period: Period) {
+// Returns the check that has to pass before the booking can have this period. There's none if it
+// gains no time, or if `given` approves it.
+fn outstanding_check(
+  edit tx: Tx,
+  given: Approval?,
+  booking: Booking,
+  period: Period,
+) -> PendingCheck? {
+  spec change = Wanted {
+    spared: booking.spared(),
+    period,
+    replaces: Held { id: booking.id, period: booking.period.value },
+  }
+
   claim if lies_within(period, booking.period.value) {
-    succeeds and approval.require_current never called
-  } else if succeeds {
-    last approval.require_current(_, asked, _) returned _
-      and asked == Wanted {
-        spared: booking.spared(),
-        period,
-        replaces: Held { id: booking.id, period: booking.period.value },
-      }
-      and given is some(Approval { checked })
-      and checked.wanted == asked
+    succeeds
+      and result is none
+      and approval.is_approved never called
+      and approval.prepare_check never called
+  } else if succeeds and result is none {
+    last approval.is_approved(_, asked, _) returned true
+      and asked == change
+      and given is some(Approval { wanted: approved, records })
+      and approved == asked
       and is_safe_to_change(
-        checked.known.station,
-        checked.known.flights(),
+        records.airport.station,
+        records.airport.flights(),
         booking.spared(),
         booking.period.value,
         period,
       )
   }
 
+  claim if succeeds and result is some(pending) {
+    last approval.prepare_check(_, asked) returned prepared
+      and (asked, prepared) == (change, pending)
+  }
+
   held = Held { id: booking.id, period: booking.period.value }
-  if held.period.contains(period) { return }
+  if held.period.contains(period) { return none }
 
   wanted = Wanted { spared: booking.spared(), period: inputs.plannable(period), replaces: held }
-  approval.require_current(edit tx, wanted, given)
+  if approval.is_approved(edit tx, wanted, given) { return none }
+  approval.prepare_check(edit tx, wanted)
 }
 
 fn cancel_booking(caller: SignedIn<Text>, edit tx: Tx, id: Int) {

@@ -30,11 +30,11 @@ import ./timeline
 // one call of that runs the transaction again after a conflict.
 claim before bookings.save(_, _, spared, period, _) inside bookings.book {
   not bookings.save called
-    and last approval.require_current(_, wanted, given) returned _
+    and last approval.is_approved(_, wanted, given) returned true
     and wanted == Wanted { spared, period }
-    and given is some(Approval { checked })
-    and checked.wanted == wanted
-    and is_safe_to_book(checked.known.station, checked.known.flights(), spared, period)
+    and given is some(Approval { wanted: approved, records })
+    and approved == wanted
+    and is_safe_to_book(records.airport.station, records.airport.flights(), spared, period)
 }
 
 // Assigning crews can take many seconds. On a request's own core that would hold up other requests,
@@ -82,7 +82,8 @@ fn main() {
   http_config.validate(host)
 
   // Transactions behave as if they ran one at a time, across all copies of the server. So what a
-  // handler has checked is still true when it commits.
+  // transaction has read still holds when it commits. A booking's window is checked between two
+  // transactions, and approval.stet says what may change meanwhile.
   var opened = db.open_from_settings(db.all_serializable())
   opened.migrate<database.Migrations>()
 
