@@ -1,12 +1,6 @@
 // The tables.
-import server/db { Tx }
+import server/db
 import server/idempotency_sql
-
-// Waits for any other transaction that has taken this table's turn. A write that holds one unique
-// key while it asks for another has to call this first, or two could each wait for the other's.
-pub fn take_turn(edit tx: Tx, table_name: Str) {
-  tx.execute("select pg_advisory_xact_lock(hashtext(current_schema()), hashtext({table_name}))")
-}
 
 pub type Migrations {}
 

@@ -9,8 +9,8 @@ import server/row
 import server/row_ids { Id }
 import server/verbs { Verbs }
 import ./access { Chief, Vehicles }
-import ./database
 import ./inputs { Liters, Name, Paging, Qualification }
+import ./locks { lock_fleet }
 
 pub fn add_routes(edit router: http.Router<Text>) {
   router.read("GET /vehicles", list_vehicles)
@@ -53,7 +53,7 @@ fn add_vehicle(chief: Chief, edit tx: Tx, new: Details) -> Created<Vehicle> {
 fn change_vehicle(chief: Chief, edit tx: Tx, id: Int, patch: Patch<Details>) -> Vehicle {
   before = error.found(tx.find<Vehicle>(access.vehicles(), id))
   after = Vehicle { id: before.id, details: Flat(patch.applied_to(before.details.value)) }
-  database.take_turn(edit tx, "vehicle")
+  lock_fleet(edit tx)
   tx.save(access.vehicles_for(chief), before, after)
   after
 }

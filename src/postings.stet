@@ -9,6 +9,7 @@ import server/row
 import server/verbs { Verbs }
 import ./access { WatchOfficer }
 import ./inputs { Paging, Since }
+import ./locks { LockedFirefighter, lock_firefighters }
 import ./period { Period }
 
 pub fn add_routes(edit router: http.Router<Text>) {
@@ -24,7 +25,6 @@ type FirefighterIds = List<Int>
 data NewPostings is Json { firefighter_ids: FirefighterIds, period: Flat<Period> }
 data Posting is Json, Row { id: Int, vehicle_id: Int, firefighter_id: Int, period: Flat<Period> }
 data Posted is Json { items: List<Posting> }
-data Firefighter is Row { id: Int, name: Text, qualifications: List<Text> }
 
 fn list_postings(_: SignedIn<Text>, since: Since, paging: Paging) -> Page<Posting> {
   var rows = access.postings()
@@ -37,8 +37,9 @@ fn add_postings(officer: WatchOfficer, edit tx: Tx, id: Int, new: NewPostings) -
   crew = lock_firefighters(officer, edit tx, new.firefighter_ids)
   for firefighter in crew {
     if not seats.any(seat => firefighter.qualifications.has(seat)) {
-      fail firefighter.named_in(
-        error.conflict("isn't qualified for any of that vehicle's seats.", code: "not_qualified")
+      fail naming(
+        firefighter,
+        error.conflict("isn't qualified for any of that vehicle's seats.", code: "not_qualified"),
       )
     }
   }
@@ -80,29 +81,19 @@ fn remove_posting(officer: WatchOfficer, edit tx: Tx, id: Int) {
   tx.must_change("delete from {access.postings_for(officer)} where id = {id}")
 }
 
-// Returns them in the order of `ids`, or fails with 404. Without the locks, two requests for the
-// same people could each wait for a posting that the other had written.
-fn lock_firefighters(officer: WatchOfficer, edit tx: Tx, ids: [Int]) -> List<Firefighter> {
-  found = tx.all<Firefighter>("""
-    select * from {access.firefighters_for(officer)}
-    where id = any({ids})
-    order by id
-    for no key update
-    """)
-  ids.map(id => error.found(copy found.first_where(firefighter => firefighter.id == id)))
-}
-
 // ## Refusals
 
 // It's the table that refuses an overlap, so that holds for requests that arrive together.
-fn explain_overlap(take e: error.Error, firefighter: Firefighter) -> error.Error {
+fn explain_overlap(take e: error.Error, firefighter: LockedFirefighter) -> error.Error {
   if e.cause != :duplicate("one_posting_at_a_time") { return e }
-  firefighter.named_in(error.conflict("is already posted in that period.", code: "already_posted"))
+  naming(firefighter, error.conflict("is already posted in that period.", code: "already_posted"))
 }
 
 // An error's message is logged, so the name is kept apart from it until `error_response`.
-fn Firefighter.named_in(self, take refusal: error.Error) -> error.Error {
-  error.with_sentence(refusal, `{firefighter}`, [("firefighter", "{@name} (firefighter {@id})")])
+fn naming(firefighter: LockedFirefighter, take refusal: error.Error) -> error.Error {
+  error.with_sentence(refusal, `{firefighter}`, [
+    ("firefighter", "{firefighter.name} (firefighter {firefighter.id})"),
+  ])
 }
 
 // This is the library's usual response, except that it begins with any firefighter who is named.

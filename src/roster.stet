@@ -10,6 +10,7 @@ import server/row_ids { Id }
 import server/verbs { Verbs }
 import ./access { Firefighters, WatchOfficer }
 import ./inputs { Name, Paging, Qualification, Since }
+import ./locks { lock_firefighters }
 import ./period { Period }
 
 pub fn add_routes(edit router: http.Router<Text>) {
@@ -69,7 +70,7 @@ fn list_shifts(_: SignedIn<Text>, since: Since, paging: Paging) -> Page<Shift> {
 }
 
 fn add_shift(officer: WatchOfficer, edit tx: Tx, id: Int, new: Period) -> Created<Shift> {
-  lock_firefighter(officer, edit tx, id)
+  _ = lock_firefighters(officer, edit tx, [id])
   saved = tx.execute_one<Shift>("""
     insert into {access.shifts_for(officer)} (firefighter_id, starts_at, ends_at)
     values ({id}, {new.starts_at}, {new.ends_at})
@@ -84,7 +85,7 @@ fn add_shift(officer: WatchOfficer, edit tx: Tx, id: Int, new: Period) -> Create
 fn change_shift(officer: WatchOfficer, edit tx: Tx, id: Int, patch: Patch<Period>) -> Shift {
   before = error.found(tx.find<Shift>(access.shifts(), id))
   period = patch.applied_to(before.period.value)
-  lock_firefighter(officer, edit tx, before.firefighter_id)
+  _ = lock_firefighters(officer, edit tx, [before.firefighter_id])
   saved = tx.execute_one<Shift>("""
     update {access.shifts_for(officer)}
     set starts_at = {period.starts_at}, ends_at = {period.ends_at}
@@ -99,12 +100,6 @@ fn change_shift(officer: WatchOfficer, edit tx: Tx, id: Int, patch: Patch<Period
 
 fn remove_shift(officer: WatchOfficer, edit tx: Tx, id: Int) {
   tx.must_change("delete from {access.shifts_for(officer)} where id = {id}")
-}
-
-// Fails with 404 if they're unknown. Without the lock, two requests could each wait for a shift
-// that the other had written.
-fn lock_firefighter(officer: WatchOfficer, edit tx: Tx, id: Int) {
-  _ = error.found(tx.find_for_update<Firefighter>(access.firefighters_for(officer), id))
 }
 
 // The table refuses a shift that overlaps another of theirs. Otherwise someone who was sent home

@@ -9,8 +9,8 @@ import server/row
 import server/row_ids { Id }
 import server/verbs { Verbs }
 import ./access { Flights, Scheduler }
-import ./database
 import ./inputs { Category, Name, Paging, Since }
+import ./locks { lock_schedule }
 
 pub fn add_routes(edit router: http.Router<Text>) {
   router.read("GET /flights", list_flights)
@@ -53,7 +53,7 @@ fn change_flight(scheduler: Scheduler, edit tx: Tx, id: Int, patch: Patch<Detail
   details = patch.applied_to(before.details.value)
   require_levels(edit tx, [details])
   after = Flight { id: before.id, details: Flat(details) }
-  database.take_turn(edit tx, "flight")
+  lock_schedule(edit tx)
   tx.save(access.flights_for(scheduler), before, after)
   after
 }
@@ -75,7 +75,7 @@ fn import_flights(scheduler: Scheduler, edit tx: Tx, sent: Import) -> Imported {
   }
 
   require_levels(edit tx, sent.flights)
-  database.take_turn(edit tx, "flight")
+  lock_schedule(edit tx)
   saved = tx.insert_all(
     access.flights_for(scheduler),
     sent.flights,
