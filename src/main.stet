@@ -19,6 +19,7 @@ import ./fleet
 import ./levels
 import ./outages
 import ./postings
+import ./refusals
 import ./reports
 import ./roster
 import ./schedule
@@ -98,7 +99,7 @@ fn main() {
         port,
         http_config,
         request => access.sign_in(request, admin_token),
-        postings.error_response,
+        refusals.error_response,
         add_routes,
       )
     }

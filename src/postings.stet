@@ -11,6 +11,7 @@ import ./access { WatchOfficer }
 import ./inputs { Paging, Since }
 import ./locks { LockedFirefighter, lock_firefighters }
 import ./period { Period }
+import ./refusals { naming_firefighter }
 
 pub fn add_routes(edit router: http.Router<Text>) {
   router.read("GET /postings", list_postings)
@@ -37,10 +38,9 @@ fn add_postings(officer: WatchOfficer, edit tx: Tx, id: Int, new: NewPostings) -
   crew = lock_firefighters(officer, edit tx, new.firefighter_ids)
   for firefighter in crew {
     if not seats.any(seat => firefighter.qualifications.has(seat)) {
-      fail naming(
-        firefighter,
-        error.conflict("isn't qualified for any of that vehicle's seats.", code: "not_qualified"),
-      )
+      refusal =
+        error.conflict("isn't qualified for any of that vehicle's seats.", code: "not_qualified")
+      fail naming_firefighter(firefighter.name, firefighter.id, refusal)
     }
   }
 
@@ -81,24 +81,9 @@ fn remove_posting(officer: WatchOfficer, edit tx: Tx, id: Int) {
   tx.must_change("delete from {access.postings_for(officer)} where id = {id}")
 }
 
-// ## Refusals
-
 // It's the table that refuses an overlap, so that holds for requests that arrive together.
 fn explain_overlap(take e: error.Error, firefighter: LockedFirefighter) -> error.Error {
   if e.cause != :duplicate("one_posting_at_a_time") { return e }
-  naming(firefighter, error.conflict("is already posted in that period.", code: "already_posted"))
-}
-
-// An error's message is logged, so the name is kept apart from it until `error_response`.
-fn naming(firefighter: LockedFirefighter, take refusal: error.Error) -> error.Error {
-  error.with_sentence(refusal, `{firefighter}`, [
-    ("firefighter", "{firefighter.name} (firefighter {firefighter.id})"),
-  ])
-}
-
-// This is the library's usual response, except that it begins with any firefighter who is named.
-pub fn error_response(request: http.Request, e: error.Error) -> http.Response {
-  some((_, [("firefighter", name)])) = e.sentence() else return http.json_errors(request, e)
-  body = json.object().put("error", "{name} {e.public_message()}").put("code", e.client_code())
-  http.json(e.status, body.finish())
+  refusal = error.conflict("is already posted in that period.", code: "already_posted")
+  naming_firefighter(firefighter.name, firefighter.id, refusal)
 }
