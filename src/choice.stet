@@ -1,5 +1,8 @@
 // Which crews are assigned at a moment, in the terms that claims use. None of this runs. It takes
 // the searches' answers as they come, and calls no other code.
+//
+// `station_levels` has every level that the chief has set. `flight_levels` has one for each flight
+// on standby, so a level that several flights share is repeated.
 part proofs/choice
 
 import ./crewing { Lineup }
@@ -26,7 +29,7 @@ pub spec fn assigned(
     lineups_at(station, moment),
     postings_at(station, postings, moment),
     best_at(station, flights, moment),
-    levels_at(flights, moment),
+    flight_levels_at(flights, moment),
   )
 }
 
@@ -41,7 +44,7 @@ pub spec fn best_at(station: Station, flights: [Flight], moment: Moment) -> Line
     firefighters_at(station, moment),
     lineups_at(station, moment),
     station.levels,
-    levels_at(flights, moment),
+    flight_levels_at(flights, moment),
   )
 }
 
@@ -166,25 +169,25 @@ pub spec fn lineups_at(station: Station, moment: Moment) -> [Lineup] {
 fn searched(
   vehicles: [ReadyVehicle],
   firefighters: [ReadyFirefighter],
-  levels: [Protection],
+  flight_levels: [Protection],
 ) -> List<Lineup>? {
-  crewing.best_lineups(vehicles, firefighters, levels)
+  crewing.best_lineups(vehicles, firefighters, flight_levels)
 }
 
-// If no lineup meets all of `levels`, there's a second search, for those that come nearest.
+// If no lineup meets all of `flight_levels`, there's a second search, for those that come nearest.
 pub spec fn best_among(
   vehicles: [ReadyVehicle],
   firefighters: [ReadyFirefighter],
   lineups: [Lineup],
   station_levels: [Protection],
-  levels: [Protection],
+  flight_levels: [Protection],
 ) -> Lineup {
-  needed = highest_of(levels)
+  needed = highest_of(flight_levels)
   if any lineup in lineups { is_at_least(lineup.protection, needed) } {
-    return preferred(lineups, levels)
+    return preferred(lineups, flight_levels)
   }
 
-  preferred(nearest(vehicles, firefighters, lineups, station_levels, needed), levels)
+  preferred(nearest(vehicles, firefighters, lineups, station_levels, needed), flight_levels)
 }
 
 pub spec fn nearest(
@@ -214,25 +217,30 @@ pub spec fn crews_among(
   lineups: [Lineup],
   in_force: [Posting],
   best: Lineup,
-  levels: [Protection],
+  flight_levels: [Protection],
 ) -> [Crew] {
   if in_force.is_empty() { return best.crews }
-  reseated(vehicles, firefighters, lineups, in_force, goal_of(best.protection, levels))
+  reseated(vehicles, firefighters, lineups, in_force, goal_of(best.protection, flight_levels))
 }
 
 // Posted crews have to meet every level, or else give what the best lineup does.
-pub spec fn goal_of(best: Protection, levels: [Protection]) -> Protection {
-  if every level in levels { is_at_least(best, level) } { highest_of(levels) } else { best }
+pub spec fn goal_of(best: Protection, flight_levels: [Protection]) -> Protection {
+  if every level in flight_levels { is_at_least(best, level) } {
+    highest_of(flight_levels)
+  } else {
+    best
+  }
 }
 
-pub spec fn highest_of(levels: [Protection]) -> Protection {
+pub spec fn highest_of(flight_levels: [Protection]) -> Protection {
   claim every has: Protection {
     is_at_least(has, result)
-      == (is_at_least(has, Protection {}) and every level in levels { is_at_least(has, level) })
+      == (is_at_least(has, Protection {})
+        and every level in flight_levels { is_at_least(has, level) })
   }
 
-  last = levels.last() else return Protection {}
-  others = highest_of(levels[..levels.size - 1])
+  last = flight_levels.last() else return Protection {}
+  others = highest_of(flight_levels[..flight_levels.size - 1])
   Protection {
     vehicles: max(others.vehicles, last.vehicles),
     water_liters: max(others.water_liters, last.water_liters),
@@ -297,35 +305,36 @@ pub spec fn is_required(level: Protection, flights: [Flight], moment: Moment) ->
   }
 }
 
-// The level of each flight on standby, so one that several flights share is there for each.
-pub spec fn levels_at(flights: [Flight], moment: Moment) -> [Protection] {
+pub spec fn flight_levels_at(flights: [Flight], moment: Moment) -> [Protection] {
   claim every level: Protection { result.has(level) == is_required(level, flights, moment) }
 
   flights.filter(flight => is_during(moment, flight.standby)).map(flight => flight.required)
 }
 
 // The first lineup that no other outranks.
-pub spec fn preferred(lineups: [Lineup], levels: [Protection]) -> Lineup {
-  if lineups.find_where(lineup => is_unbeaten(lineup, lineups, levels)) is some(best) {
+pub spec fn preferred(lineups: [Lineup], flight_levels: [Protection]) -> Lineup {
+  if lineups.find_where(lineup => is_unbeaten(lineup, lineups, flight_levels)) is some(best) {
     lineups[best]
   } else {
     Lineup { crews: [], protection: Protection {} }
   }
 }
 
-pub spec fn is_unbeaten(lineup: Lineup, lineups: [Lineup], levels: [Protection]) -> Bool {
-  every other in lineups { not outranks(other.protection, lineup.protection, levels) }
+pub spec fn is_unbeaten(lineup: Lineup, lineups: [Lineup], flight_levels: [Protection]) -> Bool {
+  every other in lineups {
+    not outranks(other.protection, lineup.protection, flight_levels)
+  }
 }
 
-// It meets more of the levels. Ties go to the highest share, and then to the most vehicles, then
-// water, then foam.
-pub spec fn outranks(one: Protection, other: Protection, levels: [Protection]) -> Bool {
-  if levels_met(one, levels) != levels_met(other, levels) {
-    return levels_met(one, levels) > levels_met(other, levels)
+// It meets the levels of more flights. Ties go to the highest share, and then to the most vehicles,
+// then water, then foam.
+pub spec fn outranks(one: Protection, other: Protection, flight_levels: [Protection]) -> Bool {
+  if flights_met(one, flight_levels) != flights_met(other, flight_levels) {
+    return flights_met(one, flight_levels) > flights_met(other, flight_levels)
   }
 
-  if share_of(one, levels) != share_of(other, levels) {
-    return share_of(one, levels) > share_of(other, levels)
+  if share_of_flights(one, flight_levels) != share_of_flights(other, flight_levels) {
+    return share_of_flights(one, flight_levels) > share_of_flights(other, flight_levels)
   }
 
   if one.vehicles != other.vehicles { return one.vehicles > other.vehicles }
@@ -333,15 +342,18 @@ pub spec fn outranks(one: Protection, other: Protection, levels: [Protection]) -
   one.foam_liters > other.foam_liters
 }
 
-pub spec fn levels_met(provided: Protection, levels: [Protection]) -> Int {
-  levels.count(level => is_at_least(provided, level))
+pub spec fn flights_met(provided: Protection, flight_levels: [Protection]) -> Int {
+  flight_levels.count(level => is_at_least(provided, level))
 }
 
 // The lowest percentage that's provided of any need. It stops at 100, so that it doesn't choose
 // between crews that meet every level.
-pub spec fn share_of(provided: Protection, levels: [Protection]) -> Int {
-  last = levels.last() else return 100
-  min(share_of(provided, levels[..levels.size - 1]), share_of_level(provided, last))
+pub spec fn share_of_flights(provided: Protection, flight_levels: [Protection]) -> Int {
+  last = flight_levels.last() else return 100
+  min(
+    share_of_flights(provided, flight_levels[..flight_levels.size - 1]),
+    share_of_level(provided, last),
+  )
 }
 
 pub spec fn share_of_level(provided: Protection, level: Protection) -> Int {

@@ -5,33 +5,33 @@
 // matches firefighters to seats.
 part reseating
 
-import ./choice { preferred, share_of, share_of_level }
+import ./choice { preferred, share_of_flights, share_of_level }
 import ./demand { Demand }
 import ./rules { is_at_least }
 import ./station { Crew, Posting, Protection, ReadyFirefighter, ReadyVehicle }
 
 pub data Lineup { crews: List<Crew>, protection: Protection }
 
-// Returns lineups that include the best one to `choose` for any of `levels` that can all be met.
-// There's always at least one.
+// Returns lineups that include the best one to `choose` for any flights whose levels are among
+// `station_levels`, and can all be met. There's always at least one.
 pub fn best_lineups(
   vehicles: [ReadyVehicle],
   firefighters: [ReadyFirefighter],
-  levels: [Protection],
+  station_levels: [Protection],
 ) -> List<Lineup> {
-  Search.new(vehicles, firefighters, levels).run()
+  Search.new(vehicles, firefighters, station_levels).run()
 }
 
-// The same, for any of `levels` that can't all be met, and whose highest needs are `needed`. That's
-// all that a share depends on. `lineups` come from `best_lineups`.
+// The same, for any flights whose levels can't all be met, and whose highest needs are `needed`.
+// That's all that a share depends on. `lineups` come from `best_lineups`.
 pub fn nearest_lineups(
   vehicles: [ReadyVehicle],
   firefighters: [ReadyFirefighter],
   lineups: [Lineup],
-  levels: [Protection],
+  station_levels: [Protection],
   needed: Protection,
 ) -> List<Lineup> {
-  search = Search.new(vehicles, firefighters, levels.filter(level => needed.meets(level)))
+  search = Search.new(vehicles, firefighters, station_levels.filter(level => needed.meets(level)))
   Search { ..search, most_trucks: most_crewed(lineups), needed }.run()
 }
 
@@ -42,27 +42,27 @@ fn most_crewed(lineups: [Lineup]) -> Int {
 // Returns the lineup that meets the levels of the most flights. Ties go to the highest share of
 // what they require, and then to the most vehicles, then water, then foam.
 pub fn choose(lineups: [Lineup], demand: Demand) -> read Lineup {
-  claim result == preferred(lineups, demand.on_standby())
+  claim result == preferred(lineups, demand.flight_levels())
 
   // No level goes unmet if some lineup would have met them all.
   claim if any lineup in lineups {
-    every level in demand.on_standby() { is_at_least(lineup.protection, level) }
+    every level in demand.flight_levels() { is_at_least(lineup.protection, level) }
   } {
-    every level in demand.on_standby() { is_at_least(result.protection, level) }
+    every level in demand.flight_levels() { is_at_least(result.protection, level) }
   }
 
   needed = demand.highest()
   prove every has: Protection {
     if is_at_least(has, Protection {}) {
-      share_of(has, demand.on_standby()) == share_of_level(has, needed)
+      share_of_flights(has, demand.flight_levels()) == share_of_level(has, needed)
     }
   } by {
-    choice.highest_needs_set_the_share(has, demand.on_standby())
+    choice.highest_needs_set_the_share(has, demand.flight_levels())
   }
 
   lineups.max_by(lineup => {
     has = lineup.protection
-    (demand.flights_met_by(has), has.share_of(needed), tie_break(has))
+    (demand.flights_met_by(has), has.share_of_level(needed), tie_break(has))
   }) else panic("there's always a lineup, even if it has no crews")
 }
 
@@ -76,7 +76,7 @@ type Search {
   trucks: List<Truck>,
   firefighter_ids: List<Int>,
   most_trucks: Int,
-  levels: List<Protection>,
+  station_levels: List<Protection>,
   needed: Protection = Protection {},
 }
 
@@ -90,7 +90,7 @@ type Seating { posts: List<Post?>, trucks: List<Size> = [], protection: Protecti
 fn Search.new(
   vehicles: [ReadyVehicle],
   firefighters: [ReadyFirefighter],
-  levels: [Protection],
+  station_levels: [Protection],
 ) -> Search {
   firefighter_ids = firefighters.map(firefighter => firefighter.id)
   var holders = Map<Text, List<Size>>()
@@ -118,7 +118,7 @@ fn Search.new(
     most_trucks = min(most_trucks, how_many_fit(seat_counts, people.size))
   }
 
-  Search { trucks, firefighter_ids, most_trucks, levels }
+  Search { trucks, firefighter_ids, most_trucks, station_levels }
 }
 
 // Returns the most trucks that this many people could fill, given each truck's number of seats.
@@ -176,7 +176,7 @@ fn seats_for(vehicle: ReadyVehicle, qualification: Str) -> Int {
 
 // Whether one of `lineups` meets every level that `protection` does, and wouldn't lose a tie to it.
 fn Search.is_matched(self, lineups: [Lineup], protection: Protection) -> Bool {
-  met = @levels.filter(level => protection.meets(level))
+  met = @station_levels.filter(level => protection.meets(level))
   rank = @rank(protection)
   lineups.any(lineup => {
     @rank(lineup.protection) >= rank and met.all(level => lineup.protection.meets(level))
@@ -184,7 +184,7 @@ fn Search.is_matched(self, lineups: [Lineup], protection: Protection) -> Bool {
 }
 
 fn Search.rank(self, has: Protection) -> (Int, (Int, Int, Int)) {
-  (has.share_of(@needed), tie_break(has))
+  (has.share_of_level(@needed), tie_break(has))
 }
 
 // Adding some of `candidates` to `seating` can't give more than this.

@@ -9,12 +9,12 @@ import ./samples {
 }
 import ./station { Flight, Station }
 
-fn lineups_of(given: Station, at: Moment, levels: [Protection]) -> List<Lineup> {
-  best_lineups(given.ready_vehicles(at), given.ready_firefighters(at), levels)
+fn lineups_of(given: Station, at: Moment, station_levels: [Protection]) -> List<Lineup> {
+  best_lineups(given.ready_vehicles(at), given.ready_firefighters(at), station_levels)
 }
 
-fn demand_for(levels: [Protection]) -> Demand {
-  Demand(levels.map(required => Flight { standby: hours(0, 1), required }), hour(0))
+fn demand_for(flight_levels: [Protection]) -> Demand {
+  Demand(flight_levels.map(required => Flight { standby: hours(0, 1), required }), hour(0))
 }
 
 fn chosen(given: Station, levels: List<Protection>) -> Lineup {
@@ -49,7 +49,7 @@ test "the search finds all that trying every seating does, and no more" (seed: u
   for _ in 0..10 {
     (given, at) = (random_station(edit rng), hour(rng.below(12)))
     possible = achievable(given, at)
-    found = lineups_of(given, at, levels: possible)
+    found = lineups_of(given, at, station_levels: possible)
     expect found.all(lineup => possible.has(lineup.protection))
     expect possible.all(protection => found.any(lineup => is_enough(lineup.protection, protection)))
   }
@@ -66,7 +66,7 @@ test "the search finds just the best lineups of the largest fleet, short of crew
   var rng = random.new(seed)
   given = random_large_station(edit rng, people: 8 + rng.below(60))
   best = best_achievable(given, hour(0))
-  found = lineups_of(given, hour(0), levels: best)
+  found = lineups_of(given, hour(0), station_levels: best)
   expect unbeaten(found.map(lineup => lineup.protection)) == best
   expect found.size == best.size
   expect found.all(lineup => inspect(given, lineup.crews, hours(0, 1)) == lineup.protection)

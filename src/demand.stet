@@ -1,7 +1,7 @@
 // Follows what the flights on standby require, as time moves forward.
 part proofs/demand
 
-import ./choice { highest_of, levels_at, levels_met }
+import ./choice { highest_of, flight_levels_at, flights_met }
 import ./rules { is_at_least, is_during }
 import ./station { Flight, Protection }
 
@@ -19,9 +19,9 @@ pub type Demand {
 }
   claim are_in_order(@steps) and add_up_to(@steps, @flights)
   claim have_come(@steps, @taken, @now) and are_totals_of(@counts, @steps[..@taken])
-  claim are_counts_of(@counts, levels_at(@flights, @now))
+  claim are_counts_of(@counts, flight_levels_at(@flights, @now))
 
-pub spec fn Demand.on_standby(self) -> [Protection] { levels_at(@flights, @now) }
+pub spec fn Demand.flight_levels(self) -> [Protection] { flight_levels_at(@flights, @now) }
 
 pub fn Demand.new(flights: [Flight], now: Moment) -> Demand {
   claim result.flights == flights and result.now == now
@@ -67,31 +67,31 @@ fn take_steps(steps: [Step], first: Size, now: Moment, edit counts: Map<Protecti
 }
 
 // Returns each level that's required, once.
-pub fn Demand.levels(self) -> List<Protection> {
-  claim every level: Protection { result.has(level) == @on_standby().has(level) }
+pub fn Demand.distinct_levels(self) -> List<Protection> {
+  claim every level: Protection { result.has(level) == @flight_levels().has(level) }
 
   @counts.keys()
 }
 
 pub fn Demand.flights_met_by(self, has: Protection) -> Int {
-  claim result == levels_met(has, @on_standby())
+  claim result == flights_met(has, @flight_levels())
 
   var met = 0
   for level, count in @counts {
     if has.meets(level) { met += count }
   }
 
-  proof counts_add_up(@counts.entry_list(), @on_standby(), has)
+  proof counts_add_up(@counts.entry_list(), @flight_levels(), has)
   met
 }
 
 // The least protection that meets every flight's level.
 pub fn Demand.highest(self) -> Protection {
-  claim result == highest_of(@on_standby())
+  claim result == highest_of(@flight_levels())
 
   var most = Protection {}
   for level, _ in @counts {
-    invariant is_at_least(highest_of(@on_standby()), most) and is_at_least(most, Protection {})
+    invariant is_at_least(highest_of(@flight_levels()), most) and is_at_least(most, Protection {})
     invariant every done, _ in @counts { _rest.has(done) or is_at_least(most, done) }
 
     most = Protection {
@@ -101,6 +101,6 @@ pub fn Demand.highest(self) -> Protection {
     }
   }
 
-  prove every level in @on_standby() { is_at_least(most, level) }
+  prove every level in @flight_levels() { is_at_least(most, level) }
   most
 }

@@ -8,8 +8,9 @@ import ./demand { Demand }
 import ./rules { is_move }
 import ./station { Crew, Move, Posting, Protection, ReadyFirefighter, ReadyVehicle, Station }
 
-// `postings` are those in force. The maps keep what the searches found, since many flights share a
-// level.
+// `lineups` come from `best_lineups`, and `postings` are those in force. Many flights share a
+// level, so the other two searches' answers are kept: `nearest_to` has those of `nearest_lineups`
+// by the highest needs, and `reseated_for` has those of `least_moved` by the goal.
 pub type Muster {
   pub readonly vehicles: List<ReadyVehicle>,
   pub readonly firefighters: List<ReadyFirefighter>,
@@ -17,12 +18,12 @@ pub type Muster {
   pub readonly lineups: List<Lineup>,
   pub readonly postings: List<Posting>,
   nearest_to: Map<Protection, List<Lineup>> = Map(),
-  found: Map<Protection, List<Crew>> = Map(),
+  reseated_for: Map<Protection, List<Crew>> = Map(),
 }
   claim every needed, lineups in @nearest_to {
     lineups == nearest(@vehicles, @firefighters, @lineups, @station_levels, needed)
   }
-  claim every goal, crews in @found {
+  claim every goal, crews in @reseated_for {
     crews == reseated(@vehicles, @firefighters, @lineups, @postings, goal)
   }
 
@@ -52,7 +53,7 @@ pub fn Muster.new(station: Station, postings: [Posting], at: Moment) -> Muster {
 pub fn Muster.unposted_for(edit self, demand: Demand) -> Lineup {
   claim identical(self, Muster { ..old self, nearest_to: @nearest_to })
   claim result
-    == best_among(@vehicles, @firefighters, @lineups, @station_levels, demand.on_standby())
+    == best_among(@vehicles, @firefighters, @lineups, @station_levels, demand.flight_levels())
 
   needed = demand.highest()
   if @lineups.any(lineup => lineup.protection.meets(needed)) {
@@ -68,22 +69,22 @@ pub fn Muster.unposted_for(edit self, demand: Demand) -> Lineup {
 }
 
 pub fn Muster.crews_for(edit self, unposted: Lineup, demand: Demand) -> List<Crew> {
-  claim identical(self, Muster { ..old self, found: @found })
+  claim identical(self, Muster { ..old self, reseated_for: @reseated_for })
   claim result
-    == crews_among(@vehicles, @firefighters, @lineups, @postings, unposted, demand.on_standby())
+    == crews_among(@vehicles, @firefighters, @lineups, @postings, unposted, demand.flight_levels())
 
   if @postings.is_empty() { return unposted.crews }
 
   // If a flight is short anyway, protection comes first. Crews that give at least as much as the
   // unposted lineup give exactly as much, or else they'd have been chosen over it.
-  can_cover = demand.levels().all(level => unposted.protection.meets(level))
+  can_cover = demand.distinct_levels().all(level => unposted.protection.meets(level))
   goal = if can_cover { demand.highest() } else { unposted.protection }
-  prove goal == choice.goal_of(unposted.protection, demand.on_standby())
-  if not @found.has(goal) {
-    @found[goal] = crewing.least_moved(@vehicles, @firefighters, @lineups, @postings, goal)
+  prove goal == choice.goal_of(unposted.protection, demand.flight_levels())
+  if not @reseated_for.has(goal) {
+    @reseated_for[goal] = crewing.least_moved(@vehicles, @firefighters, @lineups, @postings, goal)
   }
 
-  @found[goal]
+  @reseated_for[goal]
 }
 
 pub fn Muster.moves_in(self, crews: [Crew]) -> List<Move> {

@@ -62,7 +62,7 @@ pub fn Protection.missing_from(self, required: Protection) -> Protection {
 }
 
 // The lowest percentage that it has of the vehicles, water and foam that are required, up to 100.
-pub fn Protection.share_of(self, required: Protection) -> Int {
+pub fn Protection.share_of_level(self, required: Protection) -> Int {
   require @meets(Protection {})
   claim result == share_of_level(self, required)
 

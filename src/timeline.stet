@@ -156,7 +156,7 @@ fn propose(
     unposted = muster.unposted_for(demand)
     crews = muster.crews_for(unposted, demand)
     moves = muster.moves_in(crews)
-    if not gives_same_cover(station, crews, unposted.crews, demand.levels()) {
+    if not gives_same_cover(station, crews, unposted.crews, demand.distinct_levels()) {
       panic("the postings change a flight's cover")
     }
 

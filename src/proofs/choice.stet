@@ -20,13 +20,13 @@ proof fn same_lineups(one: Station, moment: Moment, other: Station, other_moment
 }
 
 // The lowest percentages are those of the highest needs.
-pub proof fn highest_needs_set_the_share(has: Protection, levels: [Protection]) {
+pub proof fn highest_needs_set_the_share(has: Protection, flight_levels: [Protection]) {
   require is_at_least(has, Protection {})
-  claim share_of(has, levels) == share_of_level(has, highest_of(levels))
+  claim share_of_flights(has, flight_levels) == share_of_level(has, highest_of(flight_levels))
 
-  if levels.last() is some(last) {
-    highest_needs_set_the_share(has, levels[..levels.size - 1])
-    others = highest_of(levels[..levels.size - 1])
+  if flight_levels.last() is some(last) {
+    highest_needs_set_the_share(has, flight_levels[..flight_levels.size - 1])
+    others = highest_of(flight_levels[..flight_levels.size - 1])
     percentage_of_higher(has.vehicles, others.vehicles, last.vehicles)
     percentage_of_higher(has.water_liters, others.water_liters, last.water_liters)
     percentage_of_higher(has.foam_liters, others.foam_liters, last.foam_liters)
@@ -89,7 +89,7 @@ pub proof fn crews_last(
 
   muster_lasts(station, postings, changes, now, later)
 
-  prove levels_at(flights, later) == levels_at(flights, now) by {
+  prove flight_levels_at(flights, later) == flight_levels_at(flights, now) by {
     filter_same(
       flights,
       flight => is_during(later, flight.standby),

@@ -27,9 +27,9 @@ spec fn are_totals_of(counts: Map<Protection, Int>, steps: [Step]) -> Bool {
   }
 }
 
-spec fn are_counts_of(counts: Map<Protection, Int>, levels: [Protection]) -> Bool {
-  (every level: Protection { counts.has(level) == levels.has(level) })
-    and every level, count in counts { count == levels.count(each => each == level) }
+spec fn are_counts_of(counts: Map<Protection, Int>, flight_levels: [Protection]) -> Bool {
+  (every level: Protection { counts.has(level) == flight_levels.has(level) })
+    and every level, count in counts { count == flight_levels.count(each => each == level) }
 }
 
 proof fn totals_are_counts(
@@ -42,10 +42,10 @@ proof fn totals_are_counts(
   require are_in_order(steps), add_up_to(steps, flights)
   require have_come(steps, taken, now), taken == steps.size or now < steps[taken].at
   require are_totals_of(counts, steps[..taken])
-  claim are_counts_of(counts, levels_at(flights, now))
+  claim are_counts_of(counts, flight_levels_at(flights, now))
 
   prove every level: Protection {
-    (counts.get(level) else 0) == levels_at(flights, now).count(each => each == level)
+    (counts.get(level) else 0) == flight_levels_at(flights, now).count(each => each == level)
   } by {
     later_steps_add_nothing(steps, taken, now, level)
   }
@@ -64,13 +64,20 @@ proof fn later_steps_add_nothing(steps: [Step], taken: Size, now: Moment, level:
 // Counting level by level gives the same as counting flight by flight.
 proof fn counts_add_up(
   entries: [MapEntry<Protection, Int>],
-  levels: [Protection],
+  flight_levels: [Protection],
   has: Protection,
 ) {
   require entries.all_distinct(entry => entry.key)
-  require every entry in entries { entry.value == levels.count(each => each == entry.key) }
-  claim entries.sum(entry => if is_at_least(has, entry.key) { entry.value } else { 0 })
-    == levels.count(level => is_at_least(has, level) and entries.any(entry => entry.key == level))
+  require every entry in entries {
+    entry.value == flight_levels.count(each => each == entry.key)
+  }
 
-  if entries.size > 0 { counts_add_up(entries[..entries.size - 1], levels, has) }
+  claim entries.sum(entry => if is_at_least(has, entry.key) { entry.value } else { 0 })
+    == flight_levels.count(
+      level => is_at_least(has, level) and entries.any(entry => entry.key == level)
+    )
+
+  if entries.size > 0 {
+    counts_add_up(entries[..entries.size - 1], flight_levels, has)
+  }
 }
