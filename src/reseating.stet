@@ -13,15 +13,14 @@ pub fn least_moved(
   postings: [Posting],
   goal: Protection,
 ) -> List<Crew> {
-  var search = Search.new(vehicles, firefighters, [])
-  search.most_trucks = most_crewed(lineups)
-  reseating = Reseating.new(search, postings, goal)
+  pool = Pool(vehicles, firefighters, known_most: most_crewed(lineups))
+  reseating = Reseating.new(pool, postings, goal)
 
   // Usually nobody has to move, and that limit rules out most sets of vehicles.
   for max_moves in [0, postings.size] {
     var best = Best { max_moves }
     reseating.extend(reseating.empty_plan(), reseating.own_riders.keys(), edit best)
-    if best.plan is some(plan) { return reseating.search.lineup(plan.seating).crews }
+    if best.plan is some(plan) { return reseating.pool.lineup(plan.seating).crews }
   }
 
   panic("no crews reach the goal")
@@ -30,7 +29,7 @@ pub fn least_moved(
 // `homes` has the truck that each firefighter is posted to. `own_riders` has each truck that can be
 // crewed at all, with the most seats that its own people can fill.
 type Reseating {
-  search: Search,
+  pool: Pool,
   homes: List<Size?>,
   goal: Protection,
   own_riders: Map<Size, Int> = Map(),
@@ -42,15 +41,15 @@ type Plan { seating: Seating, moved: Int = 0, at_home: Int = 0 }
 // The best plan so far. No plan that moves more than `max_moves` people is wanted.
 type Best { max_moves: Int, plan: Plan? = none }
 
-fn Reseating.new(take search: Search, postings: [Posting], goal: Protection) -> Reseating {
+fn Reseating.new(take pool: Pool, postings: [Posting], goal: Protection) -> Reseating {
   posted_to = Map.of(postings, posting => (posting.firefighter_id, posting.vehicle_id))
-  homes: List<Size?> = search.firefighter_ids.map(id => {
+  homes: List<Size?> = pool.firefighter_ids.map(id => {
     vehicle_id = try posted_to.get(id)
-    search.trucks.find_where(truck => truck.vehicle.id == vehicle_id)
+    pool.trucks.find_where(truck => truck.vehicle.id == vehicle_id)
   })
 
-  var made = Reseating { search, homes, goal }
-  for truck in 0..made.search.trucks.size {
+  var made = Reseating { pool, homes, goal }
+  for truck in 0..made.pool.trucks.size {
     alone = made.with_truck(made.empty_plan(), truck) else continue
     made.own_riders[truck] = alone.at_home
   }
@@ -58,9 +57,7 @@ fn Reseating.new(take search: Search, postings: [Posting], goal: Protection) -> 
   made
 }
 
-fn Reseating.empty_plan(self) -> Plan {
-  Plan { seating: Seating { posts: List.filled(@homes.size, none) } }
-}
+fn Reseating.empty_plan(self) -> Plan { Plan { seating: @pool.empty_seating() } }
 
 // Replaces `best` with any better plan that has the trucks of `plan` and some of `candidates`. The
 // first that's found wins a tie, in an order that doesn't depend on the goal. So crews that are
@@ -89,9 +86,9 @@ fn Reseating.extend(self, plan: Plan, candidates: [Size], edit best: Best) {
     @extend(larger[next], possible, edit best)
 
     // The plans that remain leave `next` idle. It could replace a truck that nobody is posted to.
-    idle = @search.trucks[next].vehicle
+    idle = @pool.trucks[next].vehicle
     possible.retain(
-      truck => @own_riders[truck] > 0 or not can_replace(idle, @search.trucks[truck].vehicle)
+      truck => @own_riders[truck] > 0 or not can_replace(idle, @pool.trucks[truck].vehicle)
     )
   }
 }
@@ -120,13 +117,13 @@ fn Reseating.could_win(
 
   for moves in max(best.max_moves - 1, plan.moved)..=best.max_moves {
     room = min(
-      @search.most_trucks - crewed.size,
+      @pool.most_trucks - crewed.size,
       min(
         how_many_fit(added_moves, moves - plan.moved),
         how_many_fit(vacancies, unposted_left + moves),
       ),
     )
-    protection = @search.with_largest(plan.seating, candidates, room)
+    protection = @pool.with_largest(plan.seating, candidates, room)
     at_home = crewed.sum(truck => @own_riders[truck]) + own_riders.last_items(room).sum()
     if @would_win(moves, protection, at_home, best) { return true }
   }
@@ -135,26 +132,26 @@ fn Reseating.could_win(
 }
 
 fn Reseating.vacancies(self, truck: Size) -> Int {
-  @search.trucks[truck].qualified.size - @own_riders[truck]
+  @pool.trucks[truck].qualified.size - @own_riders[truck]
 }
 
 // Returns the cheapest way to crew this truck as well as the others, if there's any.
 fn Reseating.with_truck(self, plan: Plan, truck: Size) -> Plan? {
-  if not @search.has_people_for(plan.seating, truck) { return none }
+  if not @pool.has_people_for(plan.seating, truck) { return none }
 
-  var posts = copy plan.seating.posts
-  for seat in 0..@search.trucks[truck].qualified.size {
-    if not @fill(Post { truck, seat }, edit posts) { return none }
+  var seat_of = copy plan.seating.seat_of
+  for number in 0..@pool.trucks[truck].qualified.size {
+    if not @fill(Seat { truck, number }, edit seat_of) { return none }
   }
 
   var moved = 0, at_home = 0
-  for person, post in posts {
-    if post is some(taken) and @homes[person] is some(home) {
+  for person, seat in seat_of {
+    if seat is some(taken) and @homes[person] is some(home) {
       if taken.truck == home { at_home += 1 } else { moved += 1 }
     }
   }
 
-  Plan { seating: @search.seated(plan.seating, truck, posts), moved, at_home }
+  Plan { seating: @pool.seated(plan.seating, truck, seat_of), moved, at_home }
 }
 
 // One move costs more than seating everyone who is unposted.
@@ -163,27 +160,27 @@ fn Reseating.cost(self, person: Size, truck: Size) -> Int {
   if home == truck { 0 } else { @homes.size + 2 }
 }
 
-// One link in a chain of people who change seats: someone takes `post`, which `replaces` has left
+// One link in a chain of people who change seats: someone takes `seat`, which `replaces` has left
 // unless it's the new one. `cost` is that of the chain so far.
-type Link { post: Post, replaces: Size?, cost: Int }
+type Link { seat: Seat, replaces: Size?, cost: Int }
 
-// Fills `post` by the cheapest chain that ends with someone who had no seat, which keeps the whole
+// Fills `seat` by the cheapest chain that ends with someone who had no seat, which keeps the whole
 // seating as cheap as it can be. Leaving a seat has a negative cost, so this is Bellman-Ford.
-fn Reseating.fill(self, post: Post, edit posts: List<Post?>) -> Bool {
-  var cheapest: List<Link?> = List.filled(posts.size, none)
+fn Reseating.fill(self, seat: Seat, edit seat_of: List<Seat?>) -> Bool {
+  var cheapest: List<Link?> = List.filled(seat_of.size, none)
   var last: Size? = none, lowest = Int.max_value()
   var vacant = Deque<Link>()
-  vacant.push_back(Link { post, replaces: none, cost: 0 })
+  vacant.push_back(Link { seat, replaces: none, cost: 0 })
 
   // Filling a seat never lowers the cost, so a chain that's free can't be beaten.
   while lowest > 0 and vacant.pop_front() is some(open) {
-    for person in @search.trucks[open.post.truck].qualified[open.post.seat] {
-      cost = open.cost + @cost(person, open.post.truck)
+    for person in @pool.trucks[open.seat.truck].qualified[open.seat.number] {
+      cost = open.cost + @cost(person, open.seat.truck)
       if cheapest[person] is some(known) and known.cost <= cost { continue }
       cheapest[person] = Link { ..open, cost }
-      if posts[person] is some(left) {
+      if seat_of[person] is some(left) {
         vacant.push_back(Link {
-          post: left,
+          seat: left,
           replaces: person,
           cost: cost - @cost(person, left.truck),
         })
@@ -197,7 +194,7 @@ fn Reseating.fill(self, post: Post, edit posts: List<Post?>) -> Bool {
   if last is none { return false }
   while last is some(person) {
     link = cheapest[person] else panic("everyone in a chain was reached")
-    posts[person] = link.post
+    seat_of[person] = link.seat
     last = link.replaces
   }
 
