@@ -132,26 +132,6 @@ pub spec fn protect_alike(station: Station, one: [Crew], other: [Crew], level: P
       and foam_of(station, one) == foam_of(station, other))
 }
 
-pub spec fn leave_out(crews: [Crew], spared: Resource) -> Bool {
-  match spared {
-    :vehicle(id) => every crew in crews { crew.vehicle_id != id }
-    :firefighter(id) => every crew in crews { not crew.firefighter_ids.has(id) }
-  }
-}
-
-pub spec fn can_do_without(
-  station: Station,
-  spared: Resource,
-  flights: [Flight],
-  moment: Moment,
-) -> Bool {
-  any crews: List<Crew> {
-    can_stand_by(station, crews, moment) and leave_out(crews, spared) and every flight in flights {
-      if is_during(moment, flight.standby) { are_enough(station, crews, flight) }
-    }
-  }
-}
-
 // `after` is the same as `before`, except that `spared` is also away for `period`.
 pub spec fn is_after_booking(
   after: Station,

@@ -4,10 +4,7 @@ part proofs/windows
 import ./choice { is_covered, is_safe_to_book, is_safe_to_change, moves_at_most }
 import ./coverage
 import ./period { Period }
-import ./rules {
-  can_do_without, can_stand_by, is_after_booking, is_at_least, is_total_of, is_during, is_there,
-  share_a_moment, is_only_in,
-}
+import ./rules { is_after_booking, is_at_least, is_during, is_only_in, is_there, share_a_moment }
 import ./station { Flight, Posting, Resource, Station }
 import ./timeline { Spell }
 
@@ -19,25 +16,8 @@ pub fn find(
   period: Period,
   avoided: [Period] = [],
 ) -> List<Period> {
-  // At each moment of a window, one assignment that leaves them out covers every flight on standby.
-  claim every window in result {
-    every moment: Moment {
-      if is_during(moment, window) { can_do_without(station, spared, flights, moment) }
-    }
-  }
-
-  // A flight that a window touches is covered by the assigned crews for all of its standby period.
-  claim every window in result {
-    every flight in flights {
-      if share_a_moment(window, flight.standby) {
-        every moment: Moment {
-          if is_during(moment, flight.standby) { is_covered(station, flights, flight, moment) }
-        }
-      }
-    }
-  }
-
-  // Any part of a window can be booked, and the crews that are then assigned leave no flight short.
+  // Any part of a window can be booked: they're there to be spared, and the crews that are then
+  // assigned without them cover every flight that it touches.
   claim every window in result {
     every part: Period {
       if window.starts_at <= part.starts_at and part.ends_at <= window.ends_at {
@@ -48,13 +28,19 @@ pub fn find(
     booking_is_safe(station, flights, spared, part)
   }
 
-  // Nobody is spared who isn't there.
+  // The first claim is about the station once it's booked. This adds that a window never touches a
+  // flight which is short as things stand.
   claim every window in result {
-    every moment: Moment {
-      if is_during(moment, window) { is_there(station, spared, moment) }
+    every flight in flights {
+      if share_a_moment(window, flight.standby) {
+        every moment: Moment {
+          if is_during(moment, flight.standby) { is_covered(station, flights, flight, moment) }
+        }
+      }
     }
   }
 
+  // These two add where a window may be. The limit on moves rests on them.
   claim every window in result {
     every other in avoided { not share_a_moment(window, other) }
   }
@@ -151,8 +137,7 @@ fn times_needed(
 ) -> List<Period> {
   claim every moment: Moment {
     if is_during(moment, period) {
-      (can_do_without(station, spared, flights, moment)
-          and stays_covered(station, flights, spared, moment))
+      stays_covered(station, flights, spared, moment)
         or any needed in result { is_during(moment, needed) }
     }
   }
@@ -163,14 +148,10 @@ fn times_needed(
 
   prove every moment: Moment {
     if is_during(moment, period) and not any short in needed { is_during(moment, short) } {
-      can_do_without(station, spared, flights, moment)
-        and stays_covered(station, flights, spared, moment)
+      stays_covered(station, flights, spared, moment)
     }
   } by {
-    if spells.first_where(spell => is_during(moment, spell.period)) is some(spell) {
-      the_rest_will_do(station, booked, spared, period, flights, spell, moment)
-      one_booking_stands_for_all(station, booked, spared, period, flights, moment)
-    }
+    one_booking_stands_for_all(station, booked, spared, period, flights, moment)
   }
 
   needed

@@ -1,31 +1,5 @@
 part of windows
 
-// Crews that are enough while someone is booked leave them out, and would be enough without the
-// booking.
-proof fn the_rest_will_do(
-  station: Station,
-  booked: Station,
-  spared: Resource,
-  period: Period,
-  flights: [Flight],
-  spell: Spell,
-  moment: Moment,
-) {
-  require is_after_booking(booked, station, spared, period), is_during(moment, period)
-  require is_total_of(spell.protection, booked, spell.crews)
-    and can_stand_by(booked, spell.crews, moment)
-  require every flight in flights {
-    if is_during(moment, flight.standby) { is_at_least(spell.protection, flight.required) }
-  }
-
-  claim can_do_without(station, spared, flights, moment)
-
-  prove every id: Int { booked.vehicles.has(id) == station.vehicles.has(id) }
-  prove every id: Int { booked.firefighters.has(id) == station.firefighters.has(id) }
-  prove every crew in spell.crews { rules.is_ready(station, crew, moment) }
-  prove rules.leave_out(spell.crews, spared)
-}
-
 spec fn covers_all(station: Station, flights: [Flight], moment: Moment) -> Bool {
   every flight in flights {
     if is_during(moment, flight.standby) { is_covered(station, flights, flight, moment) }
