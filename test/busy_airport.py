@@ -1,95 +1,45 @@
 #!/usr/bin/env python3
 """Runs the built program on a month at the busiest of airports, with the largest fleet allowed."""
-import json
-import os
 import random
-import subprocess
 import time
-import urllib.error
-import urllib.request
 from concurrent.futures import ThreadPoolExecutor
-from datetime import datetime, timedelta
+from datetime import timedelta
 
-TOKEN = "a token for the busy airport"
+from service import (
+    DAY, MONTH, add_firefighter, add_vehicle, at, call, listed, ok, parse_time, period, report, running, set_level,
+)
+
 DAYS, FLIGHTS_A_DAY, VEHICLES, WATCHES = 31, 2500, 20, 3
 WATCH_SIZE = 36  # Enough for about half of the fleet, which gives the search the most to choose from.
 rng = random.Random(1)
 
 
-def call(method, path, body=None):
-    request = urllib.request.Request(
-        os.environ["URL"] + path,
-        None if body is None else json.dumps(body).encode(),
-        {"authorization": f"Bearer {TOKEN}", "content-type": "application/json"},
-        method=method,
-    )
-    try:
-        with urllib.request.urlopen(request, timeout=60) as reply:
-            return reply.status, None if reply.status == 204 else json.load(reply)
-    except urllib.error.HTTPError as reply:
-        return reply.code, reply.read()
-
-
-def ok(method, path, body=None):
-    status, reply = call(method, path, body)
-    assert status in (200, 201), (method, path, status, reply)
-    return reply
-
-
-def at(minutes):
-    return (datetime(2027, 3, 1) + timedelta(minutes=minutes)).strftime("%Y-%m-%dT%H:%M:%S.000Z")
-
-
-def report(path, more=""):
-    began = time.monotonic()
-    items = ok("GET", f"{path}?from={at(0)}&until={at(DAYS * 1440)}{more}")["items"]
-    print(f"{path}{more}: {len(items)} items in {time.monotonic() - began:.1f} s", flush=True)
-    return items
-
-
-def wait_until_up():
-    for _ in range(300):
-        try:
-            return ok("GET", "/levels")
-        except OSError:
-            time.sleep(0.1)
-    raise SystemExit("the server didn't start")
-
-
 def set_levels(most_vehicles=10):
     for category in range(1, 11):
         vehicles = min(category, most_vehicles)
-        ok("PUT", f"/levels/{category}", {
-            "vehicles": vehicles, "water_liters": 10_000 * vehicles, "foam_liters": 800 * vehicles,
-            "standby_minutes_before": 15, "standby_minutes_after": 15,
-        })
+        set_level(category, vehicles, 10_000 * vehicles, 800 * vehicles)
 
 
 def enter_station():
     set_levels()
     for number in range(VEHICLES):
-        ok("POST", "/vehicles", {
-            "call_sign": f"Crash {number}",
-            "water_liters": rng.randrange(3000, 17_000),
-            "foam_liters": rng.randrange(200, 1500),
-            "seats": [f"driver-{number % 3}", "turret"] + ["hose"] * rng.randrange(1, 3),
-        })
+        water, foam = rng.randrange(3000, 17_000), rng.randrange(200, 1500)
+        seats = [f"driver-{number % 3}", "turret"] + ["hose"] * rng.randrange(1, 3)
+        add_vehicle(f"Crash {number}", water, foam, seats)
 
     for number in range(WATCHES * WATCH_SIZE):
         skills = [skill for skill in ["driver-0", "driver-1", "driver-2", "turret"] if rng.random() < 0.3]
-        person = ok("POST", "/firefighters", {"name": f"F {number}", "qualifications": skills + ["hose"]})
+        person = add_firefighter(f"F {number}", skills + ["hose"])
         for day in range(number % WATCHES - 1, DAYS + 1, WATCHES):
             late = rng.randrange(240) if rng.random() < 0.2 else 0
-            ok("POST", f"/firefighters/{person['id']}/shifts", {
-                "starts_at": at(day * 1440 + late), "ends_at": at((day + 1) * 1440),
-            })
+            ok("POST", f"/firefighters/{person}/shifts", period(day * DAY + late, (day + 1) * DAY))
 
 
 def enter_flights():
     flights = [
         {
             "number": f"AB {number}",
-            "scheduled_at": at(number // FLIGHTS_A_DAY * 1440 + rng.randrange(120, 1440)),
+            "scheduled_at": at(number // FLIGHTS_A_DAY * DAY + rng.randrange(120, DAY)),
             "category": rng.choices(range(1, 11), [20] * 8 + [2, 1])[0],
         }
         for number in range(DAYS * FLIGHTS_A_DAY)
@@ -112,9 +62,8 @@ def check_reports():
 
 
 def check_bookings(short_before):
-    window = max(report("/vehicles/1/windows"), key=lambda window: (
-        datetime.fromisoformat(window["ends_at"][:-1]) - datetime.fromisoformat(window["starts_at"][:-1])
-    ))
+    windows = report("/vehicles/1/windows")
+    window = max(windows, key=lambda each: parse_time(each["ends_at"]) - parse_time(each["starts_at"]))
     booking = {**window, "reason": "annual service"}
     ok("POST", "/vehicles/1/bookings", booking)
 
@@ -127,27 +76,26 @@ def check_bookings(short_before):
     assert set(statuses) == {201, 409}, statuses
     assert [item["flight"]["id"] for item in report("/shortfalls")] == short_before
 
-    month = {"starts_at": at(0), "ends_at": at(DAYS * 1440), "reason": "rebuild"}
-    status, reply = call("POST", "/vehicles/2/bookings", month)
-    assert status == 409 and b"no_window" in reply, (status, reply)
+    status, reply = call("POST", "/vehicles/2/bookings", {**period(0, MONTH), "reason": "rebuild"})
+    assert status == 409 and reply["code"] == "no_window", (status, reply)
 
 
 def check_changes():
     """A recruit's course grows to the whole month at both ends, while another booking is cut short."""
-    month = {"starts_at": at(0), "ends_at": at(DAYS * 1440)}
-    recruit = ok("POST", "/firefighters", {"name": "Recruit", "qualifications": ["hose"]})
-    ok("POST", f"/firefighters/{recruit['id']}/shifts", month)
-    course = ok("POST", f"/firefighters/{recruit['id']}/bookings", {
-        "starts_at": at(15 * 1440 + 30), "ends_at": at(15 * 1440 + 90), "reason": "basic training",
+    month = period(0, MONTH)
+    recruit = add_firefighter("Recruit", ["hose"])
+    ok("POST", f"/firefighters/{recruit}/shifts", month)
+    course = ok("POST", f"/firefighters/{recruit}/bookings", {
+        **period(15 * DAY + 30, 15 * DAY + 90), "reason": "basic training",
     })
     path = f"/bookings/{course['id']}"
     status, reply = call("PATCH", path, month)
-    assert status == 409 and b"no_window" in reply, (status, reply)
+    assert status == 409 and reply["code"] == "no_window", (status, reply)
 
     # It can only have the month while no flight is short.
     set_levels(most_vehicles=3)
     other = next(booking for booking in ok("GET", "/bookings")["items"] if booking != course)
-    began, end = time.monotonic(), datetime.fromisoformat(other["ends_at"][:-1])
+    began, end = time.monotonic(), parse_time(other["ends_at"])
     with ThreadPoolExecutor(1) as pool:
         growing = pool.submit(ok, "PATCH", path, month)
         while not growing.done():
@@ -168,28 +116,21 @@ def check_postings():
     for vehicle in range(1, 11):
         saved += ok("POST", f"/vehicles/{vehicle}/postings", {
             "firefighter_ids": [1 + n for n in range(WATCHES * WATCH_SIZE) if 1 + n // WATCHES % 10 == vehicle],
-            "starts_at": at(0), "ends_at": at(DAYS * 1440),
+            **period(0, MONTH),
         })["items"]
 
     assert cover() == before
     assert any(spell["moves"] for spell in report("/assignments"))
     assert report("/vehicles/1/windows", "&max_moves=0") not in ([], before[1])
     for posting in saved:
-        assert call("DELETE", f"/postings/{posting['id']}")[0] == 204
+        ok("DELETE", f"/postings/{posting['id']}")
 
 
 def stagger_shifts():
     """Everyone arrives and leaves at a second of their own, so the crews change far more often."""
-    page = ok("GET", "/shifts?limit=500")
-    shifts = page["items"]
-    while "next" in page:
-        page = ok("GET", f"/shifts?limit=500&after={page['next']}")
-        shifts += page["items"]
-    for shift in shifts:
+    for shift in listed("/shifts"):
         ok("PATCH", f"/shifts/{shift['id']}", {
-            edge: (
-                datetime.fromisoformat(shift[edge][:-1]) + timedelta(seconds=rng.randrange(900))
-            ).isoformat() + "Z"
+            edge: (parse_time(shift[edge]) + timedelta(seconds=rng.randrange(900))).isoformat() + "Z"
             for edge in ["starts_at", "ends_at"]
         })
 
@@ -203,9 +144,7 @@ def check_fleet_of_one_make():
     assert report("/vehicles/1/windows")
 
 
-server = subprocess.Popen([os.environ["PROGRAM"]], env={**os.environ, "ADMIN_TOKEN": TOKEN})
-try:
-    wait_until_up()
+with running():
     enter_station()
     enter_flights()
     check_bookings(check_reports())
@@ -213,6 +152,3 @@ try:
     check_postings()
     stagger_shifts()
     check_fleet_of_one_make()
-finally:
-    server.terminate()
-    server.wait()

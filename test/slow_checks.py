@@ -3,7 +3,7 @@
 import time
 from concurrent.futures import ThreadPoolExecutor
 
-from service import DAY, at, call, listed, ok, period, running, set_level
+from service import DAY, add_firefighter, add_vehicle, at, call, listed, ok, period, running, set_level
 
 DAYS = 31
 
@@ -12,14 +12,11 @@ def enter_station():
     """There are crews for half of the fleet, and more water always means less foam."""
     set_level(7, 2, 12_000, 700)
     for n in range(1, 21):
-        ok("POST", "/vehicles", {
-            "call_sign": f"Crash {n}", "water_liters": 5000 + 500 * n, "foam_liters": 1500 - 50 * n,
-            "seats": ["driver", "turret", "hose"],
-        })
+        add_vehicle(f"Crash {n}", 5000 + 500 * n, 1500 - 50 * n, ["driver", "turret", "hose"])
     assert book(1, DAYS * DAY)[0] == 201  # This check is quick, since there's nobody to seat yet.
     for n in range(1, 41):
         skills = ["driver", "turret", "hose"] if n % 2 else ["hose"]
-        ok("POST", "/firefighters", {"name": f"F {n}", "qualifications": skills})
+        add_firefighter(f"F {n}", skills)
         for day in range(DAYS):
             ok("POST", f"/firefighters/{n}/shifts", period(day * DAY + 360, day * DAY + 1080))
     for day in range(DAYS):

@@ -6,7 +6,7 @@ import threading
 import time
 from concurrent.futures import ThreadPoolExecutor
 
-from service import at, call, listed, ok, period, running, set_level
+from service import add_firefighter, add_vehicle, at, call, listed, ok, period, running, set_level
 
 rng = random.Random(1)
 pool = ThreadPoolExecutor(16)
@@ -22,16 +22,16 @@ def at_once(requests):
     return list(pool.map(send, requests))
 
 
-def add_firefighter():
-    return ok("POST", "/firefighters", {"name": "Ann", "qualifications": ["driver"]})["id"]
+def add_driver():
+    return add_firefighter("Ann", ["driver"])
 
 
 def race_one_shift():
-    path, began = f"/firefighters/{add_firefighter()}/shifts", time.monotonic()
+    path, began = f"/firefighters/{add_driver()}/shifts", time.monotonic()
     for n in range(100):
         replies = at_once([("POST", path, period(n, n + 1))] * 16)
         assert sorted(status for status, _ in replies) == [201] + [409] * 15, replies
-        assert all("overlaps another" in body for status, body in replies if status == 409), replies
+        assert all("overlaps another" in body["error"] for status, body in replies if status == 409), replies
         assert time.monotonic() - began < 10
     print(f"100 rounds of one shift: {time.monotonic() - began:.1f} s", flush=True)
     assert len(listed("/shifts")) == 100
@@ -54,13 +54,13 @@ def random_period():
 
 # Each of these enters a few rows of a table that refuses duplicates, and draws writes among them.
 def shift_writes(_):
-    path = f"/firefighters/{add_firefighter()}/shifts"
+    path = f"/firefighters/{add_driver()}/shifts"
     ids = [ok("POST", path, period(2 * n, 2 * n + 1))["id"] for n in range(3)]
     return [("PATCH", f"/shifts/{id}", random_period()) for id in ids] + [("POST", path, random_period())] * 3
 
 
 def posting_writes(_):
-    crew, path = [add_firefighter(), add_firefighter()], "/vehicles/1/postings"
+    crew, path = [add_driver(), add_driver()], "/vehicles/1/postings"
     ids = [ok("POST", path, {"firefighter_ids": crew, **period(2 * n, 2 * n + 1)})["items"][0]["id"] for n in range(3)]
     return [("PATCH", f"/postings/{id}", random_period()) for id in ids] + [
         ("POST", path, {"firefighter_ids": rng.sample(crew, 2), **random_period()}) for _ in range(3)
@@ -83,7 +83,7 @@ def vehicle_writes(_):
 
 def race_drawn_writes(log):
     for n in range(1, 7):
-        ok("POST", "/vehicles", {"call_sign": f"Crash {n}", "water_liters": 1, "foam_liters": 1, "seats": ["driver"]})
+        add_vehicle(f"Crash {n}", 1, 1, ["driver"])
     for draw in [shift_writes, posting_writes, flight_writes, vehicle_writes]:
         for turn in range(150):
             requests = draw(turn)
