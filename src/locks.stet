@@ -17,13 +17,12 @@ pub fn lock_firefighters(
   edit tx: Tx,
   ids: [Int],
 ) -> List<LockedFirefighter> {
+  // Most requests are for one firefighter, whom Postgres finds sooner without `any`.
+  everyone = access.firefighters_for(officer)
+  rows = if ids is [id] { everyone.where("id = {id}") } else { everyone.where("id = any({ids})") }
+
   // Every request locks them in the same order.
-  found = tx.all<LockedFirefighter>("""
-    select * from {access.firefighters_for(officer)}
-    where id = any({ids})
-    order by id
-    for no key update
-    """)
+  found = tx.all<LockedFirefighter>("select * from {rows} order by id for no key update")
   ids.map(id => error.found(copy found.first_where(firefighter => firefighter.id == id)))
 }
 
