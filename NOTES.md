@@ -1,4 +1,5 @@
 # Notes
+README.md explains the words that these rules use, and gives the limits.
 
 ## What must always hold
 1. A vehicle counts only while it's serviceable and every seat has an on-duty firefighter who is qualified for it.
@@ -18,7 +19,7 @@
 ### Crews
 - Of the assignments that cover every flight on standby, the one that moves the fewest people is used. Ties go to the most vehicles, then water, then foam, and then to the most people riding the vehicle that they're posted to.
 - When no assignment covers them all, protection comes first. It's that of the best assignment by rule 3, counting each flight, with ties going to the most vehicles, then water, then foam. Of those that give exactly that, the one with the fewest moves is used, and then the one with the most people on their own vehicle.
-- For an assignment's share, take its vehicles, water and foam as percentages of what each flight on standby needs, rounded down, leaving out needs of 0. The share is the lowest of them all.
+- The percentages behind a share are rounded down, and leave out needs of 0.
 - Flights that overlap don't add up. Each is compared with the same assignment.
 - Changing vehicles takes no time. A firefighter may be on one until 10:00 and another from 10:00.
 - A posting is in force during its period while the firefighter is on shift and unbooked, the vehicle is serviceable and unbooked, and they qualify for one of its seats. Only then can they be moved. Riding nothing isn't a move, and anyone with no posting in force may ride anything.
@@ -27,7 +28,7 @@
 ### Windows and bookings
 - A window is only offered while the vehicle is serviceable or the firefighter is on shift, and isn't already booked. It never touches a flight that is short anyway. A day with no flights entered counts as quiet, and has windows.
 - Whoever may cancel a booking may change its times and its reason, and nothing else. The window for any time that it gains is worked out with the time that it gives up already free, and the time that it keeps still booked. The time that it keeps isn't checked again. A change gets 404 if the booking is unknown, else 403 for another trade, else 400 for its fields, else `no_window`.
-- A check starts again if time that bears on it is booked meanwhile, or the booking's own times are changed. Other bookings and gains wait for that, and any that runs out of its 30 seconds gets 503. Another booking that's cut short or canceled meanwhile counts as having been so afterward.
+- A check starts again if time that bears on it is booked meanwhile, or the booking's own times are changed. Other bookings and gains wait for that, and any that runs out of its 30 seconds gets 503. If another booking is cut short or canceled during a check, that counts as coming afterward.
 - Outages, shifts, flights and levels are facts, so a change to one is saved even if it leaves a flight short. A booking that it makes unsafe stands until someone changes or cancels it. Work that overruns, and can't be given more time, is recorded as an outage.
 
 ### Records
